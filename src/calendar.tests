@@ -1,0 +1,14 @@
+fn shown(instant: Instant, offset: Offset = 0) -> Text? { LocalTime.at(instant, offset)?.format() }
+
+test "a local time is written in full, before 1970 too" {
+  expect shown(0) == "1970-01-01T00:00:00"
+  expect shown(-1) == "1969-12-31T23:59:59"
+  expect shown(951_782_400, 20_700) == "2000-02-29T05:45:00"
+}
+
+test "local times run from year 0000 to 9999" {
+  expect shown(first_second) == "0000-01-01T00:00:00"
+  expect shown(last_second + 5, -5) == "9999-12-31T23:59:59"
+  expect shown(first_second, -1) is none
+  expect shown(last_second, 1) is none
+}

@@ -1,0 +1,59 @@
+// local-time --listen HOST:PORT
+//
+// A UDP server that converts between universal and local time. It keeps nothing between requests,
+// so a caller whose request or reply is lost just asks again.
+
+import cli
+import io
+import net
+import serving
+import tasks
+import ./protocol { Zones }
+
+data Options is cli.Cli {
+  listen: net.Address,  // where callers send their requests
+}
+
+data Datagram { sender: net.Peer, bytes: List<u8> }
+
+fn next_datagram(socket: net.Socket) -> tasks.Next<Datagram> {
+  var bytes = List<u8>()
+  match Udp.receive(socket, edit bytes, protocol.max_datagram_size) {
+    :ok(_, sender) => :ok(Datagram { sender, bytes })
+    :refused | :timed_out => :not_yet
+    :closed | :canceled | :malformed => :done
+  }
+}
+
+fn handle_datagram(socket: net.Socket, zones: Zones, datagram: Datagram) {
+  reply = protocol.reply_to(zones, datagram.bytes) else return
+
+  // To the caller, a reply that can't be sent is the same as one that the network lost.
+  _ = Udp.reply(socket, datagram.sender, reply)
+}
+
+// Returns true if it was canceled, and false if the socket failed.
+fn serve(socket: net.Socket, zones: Zones) -> Bool {
+  tasks.workers<Datagram>(
+    limits: tasks.request_limits,
+    () => next_datagram(socket),
+    datagram => handle_datagram(socket, zones, datagram),
+  )
+  tasks.is_canceled()
+}
+
+// The exit code is 2 for a bad option, and 1 for any other failure.
+fn main() -> u8 {
+  Options { listen } = cli.read<Options>("local-time") catch e { return cli.report(e) }
+  zones: Zones = Map.of_pairs([("UTC", 0)])
+
+  _serving = serving.begin()
+  socket = net.listen_udp(listen.host, listen.port) catch e {
+    return io.report(1, "local-time: {e}")
+  }
+
+  Console.line("listening on {listen}")
+  was_told_to_stop =
+    tasks.cancel_when(() => serve(socket, zones), () => { _ = Signal.wait_for_term() })
+  if was_told_to_stop { 0 } else { io.report(1, "local-time: the socket failed") }
+}

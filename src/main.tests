@@ -1,0 +1,39 @@
+// These tests run the real main on a simulated network and clock.
+import tasks
+import server/scenarios { checkpoint, send_sigterm, udp_connect_to, write_bytes }
+
+with scenarios
+
+fn with_server(scenario: fn()) {
+  scenarios.run(main, settings: ["--listen", "127.0.0.1:8090"], scenario)
+}
+
+// Sends one datagram, and returns the reply, which is empty if none comes within a second.
+fn ask(client: Str, request: Str) -> Text {
+  udp_connect_to(client, 8090)
+  write_bytes(client, request, 1s).bytes().utf8_lossy()
+}
+
+test "the server ignores noise and oversized datagrams, and answers the next request" {
+  with_server(() => {
+    expect ask("display", "\0\0\0") == ""
+    expect ask("display", "1 local UTC 60".pad_end(1201)) == ""
+    expect ask("display", "2 local UTC 60".pad_end(1200)) == "2 ok 1970-01-01T00:01:00 0\n"
+  })
+}
+
+test "callers that ask at once each get their own answer" {
+  with_server(() => {
+    replies =
+      simulate(only: [], () => tasks.map_index(3, i => ask("display-{i}", "{i} local UTC {i}")))
+    for i, reply in replies { expect reply == "{i} ok 1970-01-01T00:00:0{i} 0\n" }
+  })
+}
+
+test "SIGTERM stops the server cleanly" {
+  with_server(() => {
+    since = checkpoint()
+    send_sigterm()
+    expect since.exit_codes() == [0] and checkpoint().at - since.at < 1000
+  })
+}
