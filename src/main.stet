@@ -9,6 +9,7 @@ import net
 import serving
 import tasks
 import ./protocol { Zones }
+import ./timeline { Setting, Timeline }
 
 data Options is cli.Cli {
   listen: net.Address,  // where callers send their requests
@@ -45,7 +46,8 @@ fn serve(socket: net.Socket, zones: Zones) -> Bool {
 // The exit code is 2 for a bad option, and 1 for any other failure.
 fn main() -> u8 {
   Options { listen } = cli.read<Options>("local-time") catch e { return cli.report(e) }
-  zones: Zones = Map.of_pairs([("UTC", 0)])
+  utc = Setting { offset: 0, abbreviation: "UTC", is_daylight: false }
+  zones: Zones = Map.of_pairs([("UTC", Timeline(Frozen.of(utc)))])
 
   _serving = serving.begin()
   socket = net.listen_udp(listen.host, listen.port) catch e {

@@ -18,7 +18,8 @@ test "the server ignores noise and oversized datagrams, and answers the next req
   with_server(() => {
     expect ask("display", "\0\0\0") == ""
     expect ask("display", "1 local UTC 60".pad_end(1201)) == ""
-    expect ask("display", "2 local UTC 60".pad_end(1200)) == "2 ok 1970-01-01T00:01:00 0\n"
+    expect ask("display", "2 local UTC 60".pad_end(1200))
+      == "2 ok 1970-01-01T00:01:00 0 UTC std\nend\n"
   })
 }
 
@@ -26,7 +27,9 @@ test "callers that ask at once each get their own answer" {
   with_server(() => {
     replies =
       simulate(only: [], () => tasks.map_index(3, i => ask("display-{i}", "{i} local UTC {i}")))
-    for i, reply in replies { expect reply == "{i} ok 1970-01-01T00:00:0{i} 0\n" }
+    for i, reply in replies {
+      expect reply == "{i} ok 1970-01-01T00:00:0{i} 0 UTC std\nend\n"
+    }
   })
 }
 

@@ -1,11 +1,16 @@
 // Reads a request from a datagram, and writes its reply. README.md describes both.
 
-import ./calendar { Instant, LocalTime, Offset }
+import ./calendar { Instant }
+import ./timeline { Setting, Timeline }
 
 pub const max_datagram_size = 1200
 const max_tag_size = 16
 
-pub type Zones = Map<Text, Offset>
+pub type Zones = Map<Text, Timeline>
+
+// How many upcoming changes a caller asks for. Twenty always fit in one datagram.
+type Count = Int where 0 <= it <= 20
+const default_count = 2
 
 type Command = local
 
@@ -13,6 +18,7 @@ table Refusal  | code: Str {
   bad_request  | "bad-request"
   unknown_zone | "unknown-zone"
   bad_time     | "bad-time"
+  bad_count    | "bad-count"
   out_of_range | "out-of-range"
 }
 
@@ -26,14 +32,30 @@ fn read_instant(word: Str) -> Instant fails Refusal {
   Instant.of(seconds) else fail :out_of_range
 }
 
+fn read_count(word: Str) -> Count fails Refusal {
+  Count.of(word.to_int() else fail :bad_count) else fail :bad_count
+}
+
+fn describe(setting: Setting) -> Text {
+  "{setting.offset} {setting.abbreviation} {if setting.is_daylight { "dst" } else { "std" }}"
+}
+
+fn answer_local(zone: Timeline, instant: Instant, count: Count) -> Text fails Refusal {
+  local = zone.to_local(instant) else fail :out_of_range
+  upcoming = zone.upcoming(instant, count)
+  var text = "ok {local.format()} {describe(zone.setting_at(instant))}\n"
+  for change in upcoming.changes { text.add("{change.at} {describe(change.setting.value)}\n") }
+  text.add(if upcoming.has_more { "more\n" } else { "end\n" })
+  text
+}
+
 fn answer(zones: Zones, command: Command, arguments: [Str]) -> Text fails Refusal {
-  [name, time] = arguments else fail :bad_request
-  offset = zones.get(name) else fail :unknown_zone
-  match command {
-    :local => {
-      local = LocalTime.at(read_instant(time), offset) else fail :out_of_range
-      "ok {local.format()} {offset}\n"
-    }
+  [name, _, ..] = arguments else fail :bad_request
+  zone = zones.get(name) else fail :unknown_zone
+  match (command, arguments[1..]) {
+    (:local, [instant]) => answer_local(zone, read_instant(instant), default_count)
+    (:local, [instant, count]) => answer_local(zone, read_instant(instant), read_count(count))
+    else => fail :bad_request
   }
 }
 

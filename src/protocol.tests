@@ -1,22 +1,45 @@
-fn sample_zones() -> Zones { Map.of_pairs([("Asia/Kathmandu", 20_700)]) }
+import ./timeline { Change }
+
+fn sample_zones() -> Zones {
+  winter = Frozen.of(Setting { offset: 3600, abbreviation: "CET", is_daylight: false })
+  summer = Frozen.of(Setting { offset: 7200, abbreviation: "CEST", is_daylight: true })
+  var paris = Timeline(winter)
+  expect paris.add(Change { at: 1_806_195_600, setting: summer })
+  expect paris.add(Change { at: 1_824_944_400, setting: winter })
+  Map.of_pairs([("Europe/Paris", paris)])
+}
 
 fn ask(request: Str) -> Text? { reply_to(sample_zones(), request) }
 
-test "an instant is converted to local time" {
-  expect ask("a1 local Asia/Kathmandu 0") == "a1 ok 1970-01-01T05:45:00 20700\n"
-  expect ask(" 7\tlocal  Asia/Kathmandu -20701\r\n") == "7 ok 1969-12-31T23:59:59 20700\n"
+test "an instant is converted to local time, with the next two changes" {
+  expect ask("a1 local Europe/Paris 1800000000") == """
+    a1 ok 2027-01-15T09:00:00 3600 CET std
+    1806195600 7200 CEST dst
+    1824944400 3600 CET std
+    end
+
+    """
+}
+
+test "a caller chooses how many changes it gets" {
+  expect ask(" 7\tlocal  Europe/Paris -3601 0\r\n")
+    == "7 ok 1969-12-31T23:59:59 3600 CET std\nmore\n"
+  expect ask("7 local Europe/Paris 1806195600 20")
+    == "7 ok 2027-03-28T03:00:00 7200 CEST dst\n1824944400 3600 CET std\nend\n"
 }
 
 test "a bad request is told what's wrong with it" {
   expect ask("1 local") == "1 error bad-request\n"
+  expect ask("1 local Europe/Paris 0 1 2") == "1 error bad-request\n"
+  expect ask("1 local Europe/Paris 0 {each("21", "-1", "few")}") == "1 error bad-count\n"
   expect ask("1 local Mars/Gale 0") == "1 error unknown-zone\n"
-  expect ask("1 local Asia/Kathmandu noon") == "1 error bad-time\n"
-  expect ask("1 local Asia/Kathmandu 253402300799") == "1 error out-of-range\n"
-  expect ask("1 local Asia/Kathmandu -9223372036854775808") == "1 error out-of-range\n"
+  expect ask("1 local Europe/Paris noon") == "1 error bad-time\n"
+  expect ask("1 local Europe/Paris 253402300799") == "1 error out-of-range\n"
+  expect ask("1 local Europe/Paris -9223372036854775808") == "1 error out-of-range\n"
 }
 
 test "a datagram that isn't a request gets no reply" {
   expect ask(each("", "1", "1 error bad-request\n", "GET / HTTP/1.1", "? local UTC 0")) is none
-  expect ask("{"x".repeat(17)} local Asia/Kathmandu 0") is none
+  expect ask("{"x".repeat(17)} local Europe/Paris 0") is none
   expect reply_to(sample_zones(), [0xff, ' ', 'l']) is none
 }

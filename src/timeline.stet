@@ -1,0 +1,95 @@
+// A zone's whole history and future, as a list of changes. Every answer comes from here.
+
+import ./calendar { Instant, LocalTime, Offset }
+
+// How a zone's clocks are set for a while.
+pub data Setting { offset: Offset, abbreviation: Text, is_daylight: Bool }
+
+// A setting, and the first second in which it holds. Thousands of changes share each setting.
+pub data Change { at: Int, setting: Frozen<Setting> }
+
+// The changes divide time into periods. Period 0 has the first setting, and change i ends period i.
+pub type Timeline { pub readonly first: Frozen<Setting>, pub readonly changes: List<Change> }
+  claim is_in_order(@changes)
+
+pub spec fn is_in_order(changes: [Change]) -> Bool {
+  every i in 0..changes.size {
+    every j in i + 1..changes.size { changes[i].at < changes[j].at }
+  }
+}
+
+pub fn Timeline.new(take first: Frozen<Setting>) -> Timeline { Timeline { first, changes: [] } }
+
+// Returns false unless the change is later than all the others.
+pub fn Timeline.add(edit self, take change: Change) -> Bool {
+  claim result == every earlier in old @changes { earlier.at < change.at }
+  claim @changes == if result { old @changes + [change] } else { old @changes }
+  claim @first == old @first
+
+  if @changes.last() is some(last) and last.at >= change.at { return false }
+  @changes.push(change)
+  true
+}
+
+fn Timeline.period_at(self, instant: Int) -> Size {
+  claim result <= @changes.size
+  claim every i in 0..@changes.size { (@changes[i].at <= instant) == (i < result) }
+
+  @changes.partition_point(change => change.at <= instant)
+}
+
+fn Timeline.setting_in(self, period: Size) -> read Setting {
+  require period <= @changes.size
+
+  if period == 0 { @first.value } else { @changes[period - 1].setting.value }
+}
+
+pub fn Timeline.setting_at(self, instant: Int) -> read Setting {
+  // It's the setting of the latest change so far, or the first setting if there has been none.
+  claim if every change in @changes { instant < change.at } { result == @first.value }
+  claim every i in 0..@changes.size {
+    if @changes[i].at <= instant and (i + 1 == @changes.size or instant < @changes[i + 1].at) {
+      result == @changes[i].setting.value
+    }
+  }
+
+  @setting_in(@period_at(instant))
+}
+
+// Returns none if the local year isn't from 0000 to 9999.
+pub fn Timeline.to_local(self, instant: Instant) -> LocalTime? {
+  LocalTime.at(instant, @setting_at(instant).offset)
+}
+
+pub data Upcoming { changes: List<Change>, has_more: Bool }
+
+// Returns the next `count` changes after an instant, or as many as there are.
+pub fn Timeline.upcoming(self, instant: Instant, count: Size) -> Upcoming {
+  claim is_in_order(result.changes)
+  claim every change in result.changes { change.at > instant and @changes.has(change) }
+  claim if result.has_more { result.changes.size == count } else { result.changes.size <= count }
+
+  // A change is left out only if the caller is told that there are more, and it's past those
+  // listed.
+  claim every change in @changes {
+    if change.at > instant and not result.changes.has(change) {
+      result.has_more and every listed in result.changes { listed.at < change.at }
+    }
+  }
+
+  claim if result.has_more {
+    any change in @changes { change.at > instant and not result.changes.has(change) }
+  }
+
+  later = @changes[@period_at(instant)..]
+  Upcoming { changes: later.first_items(count), has_more: later.size > count }
+}
+
+// A display that keeps its setting until the next change that it was told of is never wrong.
+pub proof fn nothing_changes_unannounced(timeline: Timeline, asked: Instant, later: Instant) {
+  require asked <= later
+
+  claim if every change in timeline.upcoming(asked, 1).changes { later < change.at } {
+    timeline.setting_at(later) == timeline.setting_at(asked)
+  }
+}
