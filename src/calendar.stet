@@ -31,3 +31,14 @@ pub fn LocalTime.format(self) -> Text {
   (hour, minute) = (second / 3600, second / 60 % 60)
   "{date}T{hour.zero_pad(2)}:{minute.zero_pad(2)}:{(second % 60).zero_pad(2)}"
 }
+
+// Reads exactly what `format` writes.
+pub fn LocalTime.parse(text: Str) -> LocalTime? {
+  (date_text, rest) = text.cut('T')
+  date = try time.Date.parse(date_text)
+  clock_text = try rest
+  if clock_text.size != "00:00:00".size { return none }
+  clock = try time.TimeOfDay.parse(clock_text)
+  second = clock.hour * 3600 + clock.minute * 60 + clock.second
+  LocalTime { seconds: date.day_number() * seconds_per_day + second }
+}

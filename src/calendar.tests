@@ -12,3 +12,28 @@ test "local times run from year 0000 to 9999" {
   expect shown(first_second, -1) is none
   expect shown(last_second, 1) is none
 }
+
+test "a local time reads back as it was written" (local: LocalTime) {
+  expect LocalTime.parse(local.format()) == local
+}
+
+test "every second of a day reads back, before 1970 too" {
+  for seconds in -seconds_per_day..0 {
+    expect LocalTime.parse(LocalTime { seconds }.format()) == LocalTime { seconds }
+  }
+}
+
+test "only a real date and time, in the one form, is read" {
+  expect LocalTime.parse(
+    each(
+      "",
+      "2027-03-28",
+      "2027-03-28T02:30",
+      "2027-03-28T02:30:00Z",
+      "2027-03-28T02:30:00.5",
+      "2027-03-28T24:00:00",
+      "2016-12-31T23:59:60",
+      "2100-02-29T00:00:00",
+    )
+  ) is none
+}

@@ -1,6 +1,6 @@
 // Reads a request from a datagram, and writes its reply. README.md describes both.
 
-import ./calendar { Instant }
+import ./calendar { Instant, LocalTime }
 import ./timeline { Setting, Timeline }
 
 pub const max_datagram_size = 1200
@@ -12,7 +12,7 @@ pub type Zones = Map<Text, Timeline>
 type Count = Int where 0 <= it <= 20
 const default_count = 2
 
-type Command = local
+type Command = local | utc
 
 table Refusal  | code: Str {
   bad_request  | "bad-request"
@@ -40,13 +40,26 @@ fn describe(setting: Setting) -> Text {
   "{setting.offset} {setting.abbreviation} {if setting.is_daylight { "dst" } else { "std" }}"
 }
 
+fn line(instant: Int, setting: Setting) -> Text { "{instant} {describe(setting)}\n" }
+
 fn answer_local(zone: Timeline, instant: Instant, count: Count) -> Text fails Refusal {
   local = zone.to_local(instant) else fail :out_of_range
   upcoming = zone.upcoming(instant, count)
   var text = "ok {local.format()} {describe(zone.setting_at(instant))}\n"
-  for change in upcoming.changes { text.add("{change.at} {describe(change.setting.value)}\n") }
+  for change in upcoming.changes { text.add(line(change.at, change.setting.value)) }
   text.add(if upcoming.has_more { "more\n" } else { "end\n" })
   text
+}
+
+fn answer_utc(zone: Timeline, local: LocalTime) -> Text {
+  match zone.to_universal(local) {
+    :occurs(instants) => {
+      var text = if instants.size == 1 { "unique\n" } else { "repeated\n" }
+      for instant in instants { text.add(line(instant, zone.setting_at(instant))) }
+      text
+    }
+    :skipped(gap) => "skipped {gap.seconds}\n{line(gap.change.at, gap.change.setting.value)}"
+  }
 }
 
 fn answer(zones: Zones, command: Command, arguments: [Str]) -> Text fails Refusal {
@@ -55,6 +68,7 @@ fn answer(zones: Zones, command: Command, arguments: [Str]) -> Text fails Refusa
   match (command, arguments[1..]) {
     (:local, [instant]) => answer_local(zone, read_instant(instant), default_count)
     (:local, [instant, count]) => answer_local(zone, read_instant(instant), read_count(count))
+    (:utc, [local]) => answer_utc(zone, LocalTime.parse(local) else fail :bad_time)
     else => fail :bad_request
   }
 }

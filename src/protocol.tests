@@ -28,10 +28,30 @@ test "a caller chooses how many changes it gets" {
     == "7 ok 2027-03-28T03:00:00 7200 CEST dst\n1824944400 3600 CET std\nend\n"
 }
 
+test "a local time is unique, repeated or skipped" {
+  expect ask("1 utc Europe/Paris 2027-01-15T09:00:00") == "1 unique\n1800000000 3600 CET std\n"
+  expect ask("2 utc Europe/Paris 2027-10-31T02:30:00")
+    == "2 repeated\n1824942600 7200 CEST dst\n1824946200 3600 CET std\n"
+  expect ask("3 utc Europe/Paris 2027-03-28T02:30:00")
+    == "3 skipped 3600\n1806195600 7200 CEST dst\n"
+}
+
+test "the first and last local times convert both ways" {
+  expect ask("1 utc Europe/Paris 0000-01-01T00:00:00") == "1 unique\n-62167222800 3600 CET std\n"
+  expect ask("1 local Europe/Paris -62167222800 0")
+    == "1 ok 0000-01-01T00:00:00 3600 CET std\nmore\n"
+  expect ask("1 local Europe/Paris -62167222801") == "1 error out-of-range\n"
+  expect ask("1 utc Europe/Paris 9999-12-31T23:59:59") == "1 unique\n253402297199 3600 CET std\n"
+  expect ask("1 local Europe/Paris 253402297199") == "1 ok 9999-12-31T23:59:59 3600 CET std\nend\n"
+  expect ask("1 local Europe/Paris 253402297200") == "1 error out-of-range\n"
+}
+
 test "a bad request is told what's wrong with it" {
   expect ask("1 local") == "1 error bad-request\n"
   expect ask("1 local Europe/Paris 0 1 2") == "1 error bad-request\n"
   expect ask("1 local Europe/Paris 0 {each("21", "-1", "few")}") == "1 error bad-count\n"
+  expect ask("1 utc Europe/Paris 2027-01-15T09:00:00 2") == "1 error bad-request\n"
+  expect ask("1 utc Europe/Paris 2027-02-29T09:00:00") == "1 error bad-time\n"
   expect ask("1 local Mars/Gale 0") == "1 error unknown-zone\n"
   expect ask("1 local Europe/Paris noon") == "1 error bad-time\n"
   expect ask("1 local Europe/Paris 253402300799") == "1 error out-of-range\n"

@@ -1,6 +1,6 @@
 // A zone's whole history and future, as a list of changes. Every answer comes from here.
 
-import ./calendar { Instant, LocalTime, Offset }
+import ./calendar { Instant, LocalTime, Offset, seconds_per_day }
 
 // How a zone's clocks are set for a while.
 pub data Setting { offset: Offset, abbreviation: Text, is_daylight: Bool }
@@ -91,5 +91,92 @@ pub proof fn nothing_changes_unannounced(timeline: Timeline, asked: Instant, lat
 
   claim if every change in timeline.upcoming(asked, 1).changes { later < change.at } {
     timeline.setting_at(later) == timeline.setting_at(asked)
+  }
+}
+
+// The change by which the clocks jumped over a local time, and how far they jumped.
+pub data Gap { change: Change, seconds: Int }
+
+pub type Resolution = occurs(List<Instant>) | skipped(Gap)
+
+// The instants at which the clocks show a local time, earliest first.
+fn Timeline.instants_of(self, local: LocalTime) -> List<Instant> {
+  claim every instant: Instant {
+    result.has(instant) == (instant + @setting_at(instant).offset == local.seconds)
+  }
+
+  claim every i in 1..result.size { result[i - 1] < result[i] }
+
+  // An offset is less than a day, so only the periods within a day can show this time.
+  first = @period_at(local.seconds - seconds_per_day)
+  last = @period_at(local.seconds + seconds_per_day)
+  var instants = List<Instant>()
+  for period in first..last + 1 {
+    invariant every instant: Instant {
+      instants.has(instant)
+        == (@period_at(instant) < period and instant + @setting_at(instant).offset == local.seconds)
+    }
+
+    invariant every i in 1..instants.size { instants[i - 1] < instants[i] }
+
+    instant = local.seconds - @setting_in(period).offset
+    if @period_at(instant) == period { instants.push(instant) }
+  }
+
+  instants
+}
+
+// Whether the clocks were short of a local time just before the gap, and past it just after.
+pub spec fn Timeline.jumps_over(self, gap: Gap, local: LocalTime) -> Bool {
+  any i in 0..@changes.size {
+    @changes[i] == gap.change
+      and gap.seconds == gap.change.setting.offset - @setting_in(i).offset
+      and gap.change.at + @setting_in(i).offset <= local.seconds
+      and local.seconds < gap.change.at + gap.change.setting.offset
+  }
+}
+
+fn Timeline.gap_over(self, local: LocalTime) -> Gap {
+  proved require every instant: Instant { instant + @setting_at(instant).offset != local.seconds }
+  claim @jumps_over(result, local)
+  claim never panics
+  claim terminates
+
+  // Look for the first period that begins after the local time, by its own clocks.
+  var period = @period_at(local.seconds - seconds_per_day)
+  loop {
+    invariant period <= @changes.size
+    invariant period == 0 or @changes[period - 1].at <= local.seconds - @setting_in(period).offset
+    decreases @changes.size - period
+
+    offset_before = @setting_in(period).offset
+    prove @period_at(local.seconds - offset_before) != period
+    change = @changes[period]
+    if change.at > local.seconds - change.setting.offset {
+      return Gap { change, seconds: change.setting.offset - offset_before }
+    }
+
+    period += 1
+  }
+}
+
+pub fn Timeline.to_universal(self, local: LocalTime) -> Resolution {
+  claim if result is :occurs(instants) {
+    instants.size > 0
+      and (every i in 1..instants.size { instants[i - 1] < instants[i] })
+      and every instant: Instant { instants.has(instant) == (@to_local(instant) == some(local)) }
+  }
+
+  claim if result is :skipped(gap) {
+    @jumps_over(gap, local) and every instant: Instant { @to_local(instant) != some(local) }
+  }
+
+  instants = @instants_of(local)
+  if instants.is_empty() { :skipped(@gap_over(local)) } else { :occurs(instants) }
+}
+
+pub proof fn a_round_trip_keeps_the_second(timeline: Timeline, instant: Instant) {
+  claim if timeline.to_local(instant) is some(local) {
+    timeline.to_universal(local) is :occurs(instants) and instants.has(instant)
   }
 }
