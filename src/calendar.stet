@@ -17,7 +17,8 @@ pub data LocalTime { seconds: WallSeconds }
 
 // Unix seconds. The range is a day wider than LocalTime's at each end, so that it holds the instant
 // of every local time at every offset.
-pub type Instant = Int where first_second - seconds_per_day <= it <= last_second + seconds_per_day
+pub type Instant = Int where first_second - seconds_per_day <= it <= last_instant
+pub const last_instant = last_second + seconds_per_day
 
 // Returns none if the local year isn't from 0000 to 9999.
 pub fn LocalTime.at(instant: Instant, offset: Offset) -> LocalTime? {

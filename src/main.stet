@@ -1,4 +1,4 @@
-// local-time --listen HOST:PORT
+// local-time --rules FILE --listen HOST:PORT
 //
 // A UDP server that converts between universal and local time. It keeps nothing between requests,
 // so a caller whose request or reply is lost just asks again.
@@ -7,11 +7,13 @@ import cli
 import io
 import net
 import serving
+import system
 import tasks
-import ./protocol { Zones }
-import ./timeline { Setting, Timeline }
+import ./compile { Zones }
+import ./protocol
 
 data Options is cli.Cli {
+  rules: cli.File,      // the zone rules, in the source format of the tz database
   listen: net.Address,  // where callers send their requests
 }
 
@@ -43,11 +45,13 @@ fn serve(socket: net.Socket, zones: Zones) -> Bool {
   tasks.is_canceled()
 }
 
-// The exit code is 2 for a bad option, and 1 for any other failure.
+// The exit code is 2 for a bad option or rules file, and 1 for any other failure.
 fn main() -> u8 {
-  Options { listen } = cli.read<Options>("local-time") catch e { return cli.report(e) }
-  utc = Setting { offset: 0, abbreviation: "UTC", is_daylight: false }
-  zones: Zones = Map.of_pairs([("UTC", Timeline(Frozen.of(utc)))])
+  Options { rules, listen } = cli.read<Options>("local-time") catch e { return cli.report(e) }
+  text = io.read_text(rules.path()) catch e { return io.report(2, "local-time: {e}") }
+  zones = compile.compile(text) catch e {
+    return io.report(2, "local-time: {rules}:{e.line}: {system.unquoted_line(e.message)}")
+  }
 
   _serving = serving.begin()
   socket = net.listen_udp(listen.host, listen.port) catch e {

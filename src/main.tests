@@ -1,11 +1,15 @@
 // These tests run the real main on a simulated network and clock.
 import tasks
-import server/scenarios { checkpoint, send_sigterm, udp_connect_to, write_bytes }
+import server/scenarios {
+  CommandResult, checkpoint, run_command, send_sigterm, udp_connect_to, write_bytes,
+}
 
 with scenarios
 
+const arguments: [Str; 4] = ["--rules", "zones.txt", "--listen", "127.0.0.1:8090"]
+
 fn with_server(scenario: fn()) {
-  scenarios.run(main, settings: ["--listen", "127.0.0.1:8090"], scenario)
+  scenarios.run(main, settings: arguments, files: [("zones.txt", "Zone UTC 0 - UTC\n")], scenario)
 }
 
 // Sends one datagram, and returns the reply, which is empty if none comes within a second.
@@ -38,5 +42,20 @@ test "SIGTERM stops the server cleanly" {
     since = checkpoint()
     send_sigterm()
     expect since.exit_codes() == [0] and checkpoint().at - since.at < 1000
+  })
+}
+
+test "a missing or mistaken rules file stops the server before it listens" {
+  files: [(Str, [u8]); 1] = [("bad.txt", "Zone A 0 - UTC\nZone B 1:60 - X\n")]
+  scenarios.run(main, autostart: false, files: files, () => {
+    expect run_command("--rules bad.txt --listen 127.0.0.1:8090") == CommandResult {
+      exit_code: 2,
+      stderr: "local-time: bad.txt:2: '1:60' isn't an offset of under 24 hours\n",
+    }
+
+    expect run_command("--rules gone.txt --listen 127.0.0.1:8090") == CommandResult {
+      exit_code: 2,
+      stderr: "local-time: \"gone.txt\": no such file or folder\n",
+    }
   })
 }

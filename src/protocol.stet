@@ -1,12 +1,11 @@
 // Reads a request from a datagram, and writes its reply. README.md describes both.
 
 import ./calendar { Instant, LocalTime }
+import ./compile { Zones }
 import ./timeline { Setting, Timeline }
 
 pub const max_datagram_size = 1200
 const max_tag_size = 16
-
-pub type Zones = Map<Text, Timeline>
 
 // How many upcoming changes a caller asks for. Twenty always fit in one datagram.
 type Count = Int where 0 <= it <= 20

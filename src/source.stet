@@ -1,0 +1,90 @@
+// Reads the lines of a rules file. Each is checked by itself here, and compile.stet joins them up.
+
+import ./calendar { Offset }
+import ./fields { Problem, Saving }
+import ./schedule { Schedule, Year }
+
+// A longer name might not fit in a request.
+const max_name_size = 255
+
+// Why a file is refused. Lines are numbered from 1.
+pub data Mistake { line: Int, message: Text }
+
+pub data Until { year: Year, schedule: Schedule }
+
+// One line of a zone, which holds from the end of the line before it. Only the last has no end.
+pub data Era { line: Int, standard: Offset, saving: Saving, format: Text, until: Until? }
+
+pub data Source { zones: Map<Text, List<Era>> = Map() }
+
+fn problem(message: Str) -> Problem { Problem { message } }
+
+// Reads `YEAR [MONTH [DAY [TIME]]]`.
+fn read_until(words: [Str]) -> Until? {
+  year = fields.read_year(try words.first())
+  schedule =
+    fields.read_schedule(words.get(1) else "Jan", words.get(2) else "1", words.get(3) else "0")
+  if not schedule.exists_in(year) { fail problem("{year} has no February 29") }
+  Until { year, schedule }
+}
+
+fn read_era(line: Int, words: [Str]) -> Era {
+  if not 3 <= words.size <= 7 { fail problem("expected STDOFF RULES FORMAT [UNTIL]") }
+  Era {
+    line,
+    standard: fields.read_offset(words[0]),
+    saving: fields.read_saving(words[1]),
+    format: words[2],
+    until: read_until(words[3..]),
+  }
+}
+
+fn Source.check_new_name(self, name: Str) {
+  if name.size > max_name_size { fail problem("a zone's name can have {max_name_size} bytes") }
+  if @zones.has(name) { fail problem("{name} is already defined") }
+}
+
+// Returns the zone's name if the era ends, since the next line then has to continue that zone.
+fn Source.add_era(edit self, name: Str, take era: Era) -> Text? {
+  ends = era.until is not none
+  @zones.get_or_insert(name, []).push(era)
+  if ends { name } else { none }
+}
+
+type Keyword = zone
+
+// Returns the name of the zone that the next line has to continue, if any.
+fn Source.add_line(edit self, line: Int, words: [Str], open_zone: Text?) -> Text? {
+  if words.any(word => word.has('"')) { fail problem("quoted fields aren't supported") }
+  if open_zone is some(name) { return @add_era(name, read_era(line, words)) }
+
+  keyword = fields.find_name(words[0], Keyword.all.map(keyword => keyword.name))
+    else fail problem("expected Zone")
+  match Keyword.all[keyword] {
+    :zone => {
+      [_, name, ..] = words else fail problem("expected Zone NAME STDOFF RULES FORMAT [UNTIL]")
+      @check_new_name(name)
+      @add_era(name, read_era(line, words[2..]))
+    }
+  }
+}
+
+pub fn parse(text: Str) -> Source fails Mistake {
+  var source = Source {}, open_zone: Text? = none
+  lines = text.lines()
+  for index, content in lines {
+    words = content.cut('#').0.words().list()
+    if words.is_empty() { continue }
+    line = index + 1
+    open_zone = source.add_line(line, words, open_zone) catch Problem(e) {
+      fail Mistake { line, message: e.message }
+    }
+  }
+
+  if open_zone is some(name) {
+    fail Mistake { line: lines.size, message: "{name} needs a last line with no UNTIL" }
+  }
+
+  if source.zones.is_empty() { fail Mistake { line: 1, message: "the file has no zones" } }
+  source
+}
