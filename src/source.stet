@@ -2,7 +2,7 @@
 
 import ./calendar { Offset }
 import ./fields { Problem, Saving }
-import ./schedule { Schedule, Year }
+import ./schedule { Schedule, Year, final_year }
 
 // A longer name might not fit in a request.
 const max_name_size = 255
@@ -10,21 +10,62 @@ const max_name_size = 255
 // Why a file is refused. Lines are numbered from 1.
 pub data Mistake { line: Int, message: Text }
 
+// In each of these years, the saving changes on schedule. The letters go in the abbreviation.
+pub data Rule { line: Int, from: Year, to: Year, schedule: Schedule, saving: Saving, letters: Text }
+
 pub data Until { year: Year, schedule: Schedule }
+
+// An era ends by its own clocks, so that depends on the saving that's in force by then.
+pub fn Until.instant(self, standard: Offset, saving: Offset) -> Int {
+  @schedule.instant_in(@year, standard, saving)
+}
 
 // One line of a zone, which holds from the end of the line before it. Only the last has no end.
 pub data Era { line: Int, standard: Offset, saving: Saving, format: Text, until: Until? }
 
-pub data Source { zones: Map<Text, List<Era>> = Map() }
+pub data Source { rule_sets: Map<Text, List<Rule>> = Map(), zones: Map<Text, List<Era>> = Map() }
 
 fn problem(message: Str) -> Problem { Problem { message } }
+
+fn check_exists(schedule: Schedule, year: Year) {
+  if not schedule.exists_in(year) { fail problem("{year} has no February 29") }
+}
+
+fn read_last_year(word: Str, first: Year) -> Year {
+  match fields.find_name(word, ["only", "maximum"]) {
+    some(0) => first
+    some(_) => final_year
+    none => fields.read_year(word)
+  }
+}
+
+// Returns the rule, and the name of its set.
+fn read_rule(line: Int, words: [Str]) -> (Text, Rule) {
+  [_, name, first, last, "-", month, day, at, saving, letters] =
+    words else fail problem("expected Rule NAME FROM TO - IN ON AT SAVE LETTERS")
+  from = fields.read_year(first)
+  to = read_last_year(last, from)
+  if to < from { fail problem("this rule ends before it begins") }
+  schedule = fields.read_schedule(month, day, at)
+  for year in from..=to { check_exists(schedule, year) }
+  rule = Rule {
+    line,
+    from,
+    to,
+    schedule,
+    saving: fields.read_saving(saving),
+    letters: if letters == "-" { "" } else { letters },
+  }
+
+  (name, rule)
+}
 
 // Reads `YEAR [MONTH [DAY [TIME]]]`.
 fn read_until(words: [Str]) -> Until? {
   year = fields.read_year(try words.first())
   schedule =
     fields.read_schedule(words.get(1) else "Jan", words.get(2) else "1", words.get(3) else "0")
-  if not schedule.exists_in(year) { fail problem("{year} has no February 29") }
+  check_exists(schedule, year)
   Until { year, schedule }
 }
 
@@ -51,7 +92,7 @@ fn Source.add_era(edit self, name: Str, take era: Era) -> Text? {
   if ends { name } else { none }
 }
 
-type Keyword = zone
+type Keyword = rule | zone
 
 // Returns the name of the zone that the next line has to continue, if any.
 fn Source.add_line(edit self, line: Int, words: [Str], open_zone: Text?) -> Text? {
@@ -59,8 +100,13 @@ fn Source.add_line(edit self, line: Int, words: [Str], open_zone: Text?) -> Text
   if open_zone is some(name) { return @add_era(name, read_era(line, words)) }
 
   keyword = fields.find_name(words[0], Keyword.all.map(keyword => keyword.name))
-    else fail problem("expected Zone")
+    else fail problem("expected Rule or Zone")
   match Keyword.all[keyword] {
+    :rule => {
+      (name, rule) = read_rule(line, words)
+      @rule_sets.get_or_insert(name, []).push(rule)
+      none
+    }
     :zone => {
       [_, name, ..] = words else fail problem("expected Zone NAME STDOFF RULES FORMAT [UNTIL]")
       @check_new_name(name)

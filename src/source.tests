@@ -16,8 +16,26 @@ test "a mistake in a zone is reported with its line" {
   expect refusal("Zone A 0 - X 2000\n") == "1: A needs a last line with no UNTIL"
   expect refusal("Zone A 0 - X 2001 Feb 29\n0 - X") == "1: 2001 has no February 29"
   expect refusal("Zone A 0 - X\nZone A 0 - X") == "2: A is already defined"
-  expect refusal("Zone A 0 - X\n1 - Y") == "2: expected Zone"
+  expect refusal("Zone A 0 - X\n1 - Y") == "2: expected Rule or Zone"
   expect refusal("Zone \"A\" 0 - X") == "1: quoted fields aren't supported"
   expect refusal("Zone {"a".repeat(255)} 0 - X") == "accepted"
   expect refusal("Zone {"a".repeat(256)} 0 - X") == "1: a zone's name can have 255 bytes"
+}
+
+test "a rule holds for a range of years, for one, or from then on" {
+  rules = parse("""
+    Rule R 1981 1995 - Sep lastSun 1:00u 0 -
+    R    R 1996 o    - O   27      1u    0 S
+    R    R 1997 ma   - Mar Su>=8   2     1 D
+    Zone A 0 - X
+    """).rule_sets["R"]
+  expect rules.map(rule => (rule.from, rule.to)) == [(1981, 1995), (1996, 1996), (1997, final_year)]
+  expect rules.map(rule => rule.letters) == ["", "S", "D"]
+}
+
+test "a mistake in a rule is reported with its line" {
+  expect refusal(each("Rule R 1990 only - Jan 1 0 0", "Rule R 1990 only odd Jan 1 0 0 S"))
+    == "1: expected Rule NAME FROM TO - IN ON AT SAVE LETTERS"
+  expect refusal("Rule R 1990 1989 - Jan 1 0 0 S") == "1: this rule ends before it begins"
+  expect refusal("Rule R 2000 2004 - Feb 29 0 0 S") == "1: 2001 has no February 29"
 }
