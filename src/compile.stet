@@ -2,6 +2,7 @@
 
 import ./calendar { Offset }
 import ./fields { Saving }
+import ./rule_set { RuleSet }
 import ./source { Era, Mistake }
 import ./timeline { Change, Setting, Timeline }
 
@@ -19,12 +20,13 @@ fn offset_name(offset: Offset) -> Text {
   name
 }
 
-fn setting_of(era: Era, saving: Saving) -> Frozen<Setting> {
+// With no letters, a %s in the format stays as it is, and is refused.
+fn setting_of(era: Era, saving: Saving, letters: Str?) -> Frozen<Setting> {
   offset =
     Offset.of(era.standard + saving.seconds) else fail mistake(era, "the offset reaches 24 hours")
   abbreviation: Text = match era.format.cut('/') {
     (standard, some(daylight)) => if saving.is_daylight { daylight } else { standard }
-    (_, none) => era.format.replace("%z", offset_name(offset))
+    (_, none) => era.format.replace("%z", offset_name(offset)).replace("%s", letters else "%s")
   }
 
   if not 1 <= abbreviation.size <= max_abbreviation_size
@@ -38,17 +40,65 @@ fn setting_of(era: Era, saving: Saving) -> Frozen<Setting> {
   Frozen.of(Setting { offset, abbreviation, is_daylight: saving.is_daylight })
 }
 
-// An era ends by its own clocks, so that depends on the saving that's in force by then.
-fn end_of(era: Era, saving: Saving) -> Int? {
-  until = try era.until
-  until.schedule.instant_in(until.year, era.standard, saving.seconds)
+// What the clocks do during one era.
+type Span { first: Frozen<Setting>, changes: List<Change> = [], end: Int? }
+
+// When an era begins, and the offset that the era before it ended with.
+type Start { at: Int, offset_before: Offset }
+
+// Whether a rule has already taken effect when an era begins at this offset. If the era sets the
+// clocks back, that includes a rule whose time they had already reached. So a place that moves one
+// zone west as summer time begins leaves its clocks alone, and doesn't change them twice.
+fn Start.includes(self, firing_at: Int, offset: Int) -> Bool {
+  firing_at <= @at + max(@offset_before - offset, 0)
 }
 
-// What the clocks do during one era.
-type Span { first: Frozen<Setting>, end: Int? }
+fn ruled_span(era: Era, set: RuleSet, start: Start?) -> Span {
+  var firings = set.firings(era.standard, era.until)
+  last_saving = if firings.last() is some(last) { set.rules[last.rule].saving.seconds } else { 0 }
+  end = era.until?.instant(era.standard, last_saving)
 
-fn span_of(era: Era) -> Span {
-  Span { first: setting_of(era, era.saving), end: end_of(era, era.saving) }
+  // The last rule may have moved the clocks forward to the era's end, or even over it.
+  if end is some(at) and firings.last() is some(last) and last.at >= at {
+    if last.at > at {
+      fail mistake(era, "this line ends at a time that its rules skip")
+    }
+
+    _ = firings.pop()
+  }
+
+  var saving = Saving {}, letters: Text? = set.first_standard_rule()?.letters
+  var changes = List<Change>(), settings = Map<Size, Frozen<Setting>>()
+  for firing in firings {
+    rule = set.rules[firing.rule]
+    if changes.is_empty()
+        and start is some(opening)
+        and opening.includes(firing.at, era.standard + saving.seconds) {
+      saving = rule.saving
+      letters = rule.letters
+    } else {
+      setting =
+        settings.get_or_insert_by(firing.rule, () => setting_of(era, rule.saving, rule.letters))
+      changes.push(Change { at: firing.at, setting })
+    }
+  }
+
+  Span { first: setting_of(era, saving, letters), changes, end }
+}
+
+type RuleSets = Map<Text, RuleSet>
+
+fn span_of(era: Era, rule_sets: RuleSets, start: Start?) -> Span {
+  match era.savings {
+    :fixed(saving) => Span {
+      first: setting_of(era, saving, none),
+      end: era.until?.instant(era.standard, saving.seconds),
+    }
+    :ruled(name) => {
+      set = rule_sets.get(name) else fail mistake(era, "no rule is named {name}")
+      ruled_span(era, set, start)
+    }
+  }
 }
 
 // Leaves out a change that alters nothing, or that's after the last instant.
@@ -60,16 +110,15 @@ fn record(edit zone: Timeline, take change: Change) {
   if not zone.add(change) { panic("changes are recorded in order") }
 }
 
-fn compile_zone(eras: [Era]) -> Timeline {
-  var span = span_of(eras[0]), zone = Timeline(span.first)
+fn compile_zone(eras: [Era], rule_sets: RuleSets) -> Timeline {
+  var span = span_of(eras[0], rule_sets, none), zone = Timeline(span.first)
+  for change in span.changes { record(edit zone, change) }
   for era in eras[1..] {
-    start = span.end else panic("an era that's continued has an end")
-    span = span_of(era)
-    if span.end is some(end) and end <= start {
-      fail mistake(era, "this line ends before it begins")
-    }
-
-    record(edit zone, Change { at: start, setting: span.first })
+    at = span.end else panic("an era that's continued has an end")
+    span = span_of(era, rule_sets, Start { at, offset_before: zone.setting_at(at).offset })
+    if span.end is some(end) and end <= at { fail mistake(era, "this line ends before it begins") }
+    record(edit zone, Change { at, setting: span.first })
+    for change in span.changes { record(edit zone, change) }
   }
 
   zone
@@ -78,7 +127,9 @@ fn compile_zone(eras: [Era]) -> Timeline {
 pub type Zones = Map<Text, Timeline>
 
 pub fn compile(text: Str) -> Zones fails Mistake {
-  var zones: Zones = Map()
-  for name, eras in source.parse(text).zones { zones[name] = compile_zone(eras) }
+  parsed = source.parse(text)
+  var rule_sets: RuleSets = Map(), zones: Zones = Map()
+  for name, rules in parsed.rule_sets { rule_sets[name] = RuleSet(rules) }
+  for name, eras in parsed.zones { zones[name] = compile_zone(eras, rule_sets) }
   zones
 }

@@ -50,3 +50,55 @@ test "a zone that can't be followed is refused" {
   expect refusal("Zone Z 0 - A%d") == "1: 'A%d' isn't 1 to 16 letters, digits and signs"
   expect refusal("Zone Z 0 - /B") == "1: '' isn't 1 to 16 letters, digits and signs"
 }
+
+const rules_of_1973 = """
+  Rule US 1973 only - Apr lastSun 2:00 1:00 D
+  Rule US 1973 only - Oct lastSun 2:00 0    S
+
+  """
+
+test "a zone is on standard time until its first rule" {
+  expect history("{rules_of_1973}Zone Z -5 US E%sT")
+    == ["-18000 EST", "1973-04-29T07:00:00Z -14400 EDT dst", "1973-10-28T06:00:00Z -18000 EST"]
+}
+
+test "a line that begins in summer has the saving from its first second" {
+  expect history("{rules_of_1973}Zone Z -5 - EST 1973 Jul\n-5 US E%sT 1973 Aug\n-5 - EST")
+    == ["-18000 EST", "1973-07-01T05:00:00Z -14400 EDT dst", "1973-08-01T04:00:00Z -18000 EST"]
+}
+
+test "a rule for the instant when its line ends is ignored" {
+  expect history("{rules_of_1973}Zone Z -5 US E%sT 1973 Apr 29 {each("2:00", "3:00")}\n-3 - X")
+    == ["-18000 EST", "1973-04-29T07:00:00Z -10800 X"]
+}
+
+// This is what Menominee, Michigan did.
+test "moving a zone west as summer time begins is one change" {
+  expect history("{rules_of_1973}Zone Z -5 - EST 1973 Apr 29 2:00\n-6 US C%sT")
+    == ["-18000 EST", "1973-04-29T07:00:00Z -18000 CDT dst", "1973-10-28T07:00:00Z -21600 CST"]
+}
+
+test "a rule that's a second later than that is a change of its own" {
+  expect history("{rules_of_1973}Zone Z -5 - EST 1973 Apr 29 1:59:59\n-6 US C%sT")[1..3]
+    == ["1973-04-29T06:59:59Z -21600 CST", "1973-04-29T08:00:00Z -18000 CDT dst"]
+}
+
+test "rules with no last year run to the end of 9999" {
+  zones = compile("""
+    Rule R 9990 max - Jan 1 0:00u 1 D
+    Rule R 9990 max - Jul 1 0:00u 0 S
+    Zone Z -10 R %s
+    """)
+
+  // The rule for the first second of 10000 makes it 15:00 on the last day of 9999.
+  expect zones["Z"].changes.size == 21
+  expect zones["Z"].to_local(253_402_300_800)?.format() == "9999-12-31T15:00:00"
+}
+
+test "a zone whose rules are missing or don't fit is refused" {
+  expect refusal("Zone Z 0 EU X") == "1: no rule is named EU"
+  expect refusal("{rules_of_1973}Zone Z -5 US E%sT 1973 Apr 29 2:30\n0 - X")
+    == "3: this line ends at a time that its rules skip"
+  expect refusal("Rule R 1970 only - Jan 1 0 1 D\nZone Z 0 {each("R", "-")} E%sT")
+    == "2: 'E%sT' isn't 1 to 16 letters, digits and signs"
+}

@@ -20,8 +20,11 @@ pub fn Until.instant(self, standard: Offset, saving: Offset) -> Int {
   @schedule.instant_in(@year, standard, saving)
 }
 
+// An era either has one saving throughout, or follows the rules with this name.
+pub type Savings = fixed(Saving) | ruled(Text)
+
 // One line of a zone, which holds from the end of the line before it. Only the last has no end.
-pub data Era { line: Int, standard: Offset, saving: Saving, format: Text, until: Until? }
+pub data Era { line: Int, standard: Offset, savings: Savings, format: Text, until: Until? }
 
 pub data Source { rule_sets: Map<Text, List<Rule>> = Map(), zones: Map<Text, List<Era>> = Map() }
 
@@ -43,6 +46,10 @@ fn read_last_year(word: Str, first: Year) -> Year {
 fn read_rule(line: Int, words: [Str]) -> (Text, Rule) {
   [_, name, first, last, "-", month, day, at, saving, letters] =
     words else fail problem("expected Rule NAME FROM TO - IN ON AT SAVE LETTERS")
+  if is_amount(name) {
+    fail problem("a rule's name can't begin with a digit or a sign")
+  }
+
   from = fields.read_year(first)
   to = read_last_year(last, from)
   if to < from { fail problem("this rule ends before it begins") }
@@ -69,12 +76,18 @@ fn read_until(words: [Str]) -> Until? {
   Until { year, schedule }
 }
 
+fn is_amount(word: Str) -> Bool { word.bytes.first() is some('0'..='9' | '-' | '+') }
+
+fn read_savings(word: Str) -> Savings {
+  if is_amount(word) { :fixed(fields.read_saving(word)) } else { :ruled(word) }
+}
+
 fn read_era(line: Int, words: [Str]) -> Era {
   if not 3 <= words.size <= 7 { fail problem("expected STDOFF RULES FORMAT [UNTIL]") }
   Era {
     line,
     standard: fields.read_offset(words[0]),
-    saving: fields.read_saving(words[1]),
+    savings: read_savings(words[1]),
     format: words[2],
     until: read_until(words[3..]),
   }
