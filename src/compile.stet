@@ -124,12 +124,14 @@ fn compile_zone(eras: [Era], rule_sets: RuleSets) -> Timeline {
   zone
 }
 
-pub type Zones = Map<Text, Timeline>
+// A link shares its zone's timeline.
+pub type Zones = Map<Text, Frozen<Timeline>>
 
 pub fn compile(text: Str) -> Zones fails Mistake {
   parsed = source.parse(text)
   var rule_sets: RuleSets = Map(), zones: Zones = Map()
   for name, rules in parsed.rule_sets { rule_sets[name] = RuleSet(rules) }
-  for name, eras in parsed.zones { zones[name] = compile_zone(eras, rule_sets) }
+  for name, eras in parsed.zones { zones[name] = Frozen.of(compile_zone(eras, rule_sets)) }
+  for name, link in parsed.links { zones[name] = zones[parsed.follow(link)] }
   zones
 }

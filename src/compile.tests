@@ -102,3 +102,14 @@ test "a zone whose rules are missing or don't fit is refused" {
   expect refusal("Rule R 1970 only - Jan 1 0 1 D\nZone Z 0 {each("R", "-")} E%sT")
     == "2: 'E%sT' isn't 1 to 16 letters, digits and signs"
 }
+
+test "a link gives a zone another name, wherever it's written" {
+  expect history("Link B Z\nLink A B\nZone A 1 - CET") == ["3600 CET"]
+}
+
+test "a link that leads nowhere or takes a name is refused" {
+  expect refusal("Zone A 0 - X\nLink B Z") == "2: no zone is named B"
+  expect refusal("Zone A 0 - X\nLink B Z\nLink Z B") == "2: this link leads in a circle"
+  expect refusal("Link A B\nZone B 0 - X") == "2: B is already defined"
+  expect refusal("Zone A 0 - X\nLink A") == "2: expected Link TARGET NAME"
+}

@@ -63,7 +63,7 @@ fn answer_utc(zone: Timeline, local: LocalTime) -> Text {
 
 fn answer(zones: Zones, command: Command, arguments: [Str]) -> Text fails Refusal {
   [name, _, ..] = arguments else fail :bad_request
-  zone = zones.get(name) else fail :unknown_zone
+  zone = (zones.get(name) else fail :unknown_zone).value
   match (command, arguments[1..]) {
     (:local, [instant]) => answer_local(zone, read_instant(instant), default_count)
     (:local, [instant, count]) => answer_local(zone, read_instant(instant), read_count(count))

@@ -6,7 +6,7 @@ fn sample_zones() -> Zones {
   var paris = Timeline(winter)
   expect paris.add(Change { at: 1_806_195_600, setting: summer })
   expect paris.add(Change { at: 1_824_944_400, setting: winter })
-  Map.of_pairs([("Europe/Paris", paris)])
+  Map.of_pairs([("Europe/Paris", Frozen.of(paris))])
 }
 
 fn ask(request: Str) -> Text? { reply_to(sample_zones(), request) }

@@ -26,7 +26,14 @@ pub type Savings = fixed(Saving) | ruled(Text)
 // One line of a zone, which holds from the end of the line before it. Only the last has no end.
 pub data Era { line: Int, standard: Offset, savings: Savings, format: Text, until: Until? }
 
-pub data Source { rule_sets: Map<Text, List<Rule>> = Map(), zones: Map<Text, List<Era>> = Map() }
+// Another name for a zone, or for another link.
+pub data Link { line: Int, target: Text }
+
+pub data Source {
+  rule_sets: Map<Text, List<Rule>> = Map(),
+  zones: Map<Text, List<Era>> = Map(),
+  links: Map<Text, Link> = Map(),
+}
 
 fn problem(message: Str) -> Problem { Problem { message } }
 
@@ -95,7 +102,7 @@ fn read_era(line: Int, words: [Str]) -> Era {
 
 fn Source.check_new_name(self, name: Str) {
   if name.size > max_name_size { fail problem("a zone's name can have {max_name_size} bytes") }
-  if @zones.has(name) { fail problem("{name} is already defined") }
+  if @zones.has(name) or @links.has(name) { fail problem("{name} is already defined") }
 }
 
 // Returns the zone's name if the era ends, since the next line then has to continue that zone.
@@ -105,7 +112,7 @@ fn Source.add_era(edit self, name: Str, take era: Era) -> Text? {
   if ends { name } else { none }
 }
 
-type Keyword = rule | zone
+type Keyword = rule | zone | link
 
 // Returns the name of the zone that the next line has to continue, if any.
 fn Source.add_line(edit self, line: Int, words: [Str], open_zone: Text?) -> Text? {
@@ -113,7 +120,7 @@ fn Source.add_line(edit self, line: Int, words: [Str], open_zone: Text?) -> Text
   if open_zone is some(name) { return @add_era(name, read_era(line, words)) }
 
   keyword = fields.find_name(words[0], Keyword.all.map(keyword => keyword.name))
-    else fail problem("expected Rule or Zone")
+    else fail problem("expected Rule, Zone or Link")
   match Keyword.all[keyword] {
     :rule => {
       (name, rule) = read_rule(line, words)
@@ -125,7 +132,26 @@ fn Source.add_line(edit self, line: Int, words: [Str], open_zone: Text?) -> Text
       @check_new_name(name)
       @add_era(name, read_era(line, words[2..]))
     }
+    :link => {
+      [_, target, name] = words else fail problem("expected Link TARGET NAME")
+      @check_new_name(name)
+      @links[name] = Link { line, target }
+      none
+    }
   }
+}
+
+// The name of the zone that a link leads to.
+pub fn Source.follow(self, link: Link) -> Text fails Mistake {
+  var name = link.target
+  for _ in 0..@links.size {
+    if @zones.has(name) { return name }
+    next = @links.get(name)
+      else fail Mistake { line: link.line, message: "no zone is named {name}" }
+    name = next.target
+  }
+
+  fail Mistake { line: link.line, message: "this link leads in a circle" }
 }
 
 pub fn parse(text: Str) -> Source fails Mistake {

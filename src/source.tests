@@ -16,7 +16,7 @@ test "a mistake in a zone is reported with its line" {
   expect refusal("Zone A 0 - X 2000\n") == "1: A needs a last line with no UNTIL"
   expect refusal("Zone A 0 - X 2001 Feb 29\n0 - X") == "1: 2001 has no February 29"
   expect refusal("Zone A 0 - X\nZone A 0 - X") == "2: A is already defined"
-  expect refusal("Zone A 0 - X\n1 - Y") == "2: expected Rule or Zone"
+  expect refusal("Zone A 0 - X\n1 - Y") == "2: expected Rule, Zone or Link"
   expect refusal("Zone \"A\" 0 - X") == "1: quoted fields aren't supported"
   expect refusal("Zone {"a".repeat(255)} 0 - X") == "accepted"
   expect refusal("Zone {"a".repeat(256)} 0 - X") == "1: a zone's name can have 255 bytes"
