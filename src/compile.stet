@@ -6,6 +6,9 @@ import ./rule_set { RuleSet }
 import ./source { Era, Mistake }
 import ./timeline { Change, Setting, Timeline }
 
+// A local time can recur once for each change within a day of it, and one reply lists them all.
+const max_changes_in_two_days = 20
+
 const max_abbreviation_size = 16
 const abbreviation_bytes = ascii_set_where(c => c.is_letter() or c.is_digit() or c is '+' | '-')
 
@@ -102,9 +105,14 @@ fn span_of(era: Era, rule_sets: RuleSets, start: Start?) -> Span {
 }
 
 // Leaves out a change that alters nothing, or that's after the last instant.
-fn record(edit zone: Timeline, take change: Change) {
+fn record(edit zone: Timeline, era: Era, take change: Change) {
   if change.at > calendar.last_instant or change.setting.value == zone.setting_at(change.at) {
     return
+  }
+
+  if zone.changes.get(zone.changes.size - max_changes_in_two_days) is some(earlier)
+      and change.at - earlier.at < 2 * calendar.seconds_per_day {
+    fail mistake(era, "the clocks change over {max_changes_in_two_days} times in two days")
   }
 
   if not zone.add(change) { panic("changes are recorded in order") }
@@ -112,13 +120,13 @@ fn record(edit zone: Timeline, take change: Change) {
 
 fn compile_zone(eras: [Era], rule_sets: RuleSets) -> Timeline {
   var span = span_of(eras[0], rule_sets, none), zone = Timeline(span.first)
-  for change in span.changes { record(edit zone, change) }
+  for change in span.changes { record(edit zone, eras[0], change) }
   for era in eras[1..] {
     at = span.end else panic("an era that's continued has an end")
     span = span_of(era, rule_sets, Start { at, offset_before: zone.setting_at(at).offset })
     if span.end is some(end) and end <= at { fail mistake(era, "this line ends before it begins") }
-    record(edit zone, Change { at, setting: span.first })
-    for change in span.changes { record(edit zone, change) }
+    record(edit zone, era, Change { at, setting: span.first })
+    for change in span.changes { record(edit zone, era, change) }
   }
 
   zone

@@ -12,6 +12,9 @@ import tasks
 import ./compile { Zones }
 import ./protocol
 
+// Nothing else is ever sent.
+claim never uses Udp except [Udp.listen, Udp.receive, handle_datagram]
+
 data Options is cli.Cli {
   rules: cli.File,      // the zone rules, in the source format of the tz database
   listen: net.Address,  // where callers send their requests
@@ -29,6 +32,12 @@ fn next_datagram(socket: net.Socket) -> tasks.Next<Datagram> {
 }
 
 fn handle_datagram(socket: net.Socket, zones: Zones, datagram: Datagram) {
+  // Whoever is named as the sender gets one reply at most, and not a much larger one.
+  claim Udp.reply.calls.size <= 1
+  claim before Udp.reply(_, to, bytes) {
+    to == datagram.sender and bytes.size <= 3 * datagram.bytes.size
+  }
+
   reply = protocol.reply_to(zones, datagram.bytes) else return
 
   // To the caller, a reply that can't be sent is the same as one that the network lost.

@@ -29,8 +29,10 @@ test "the server ignores noise and oversized datagrams, and answers the next req
 
 test "callers that ask at once each get their own answer" {
   with_server(() => {
-    replies =
-      simulate(only: [], () => tasks.map_index(3, i => ask("display-{i}", "{i} local UTC {i}")))
+    replies = simulate(
+      only: [],
+      () => tasks.map_index(3, i => ask("display-{i}", "{i} local UTC {i}".pad_end(300))),
+    )
     for i, reply in replies {
       expect reply == "{i} ok 1970-01-01T00:00:0{i} 0 UTC std\nend\n"
     }

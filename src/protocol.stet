@@ -7,6 +7,9 @@ import ./timeline { Setting, Timeline }
 pub const max_datagram_size = 1200
 const max_tag_size = 16
 
+// A sender's address can be forged, so a reply is at most this many times its request's size.
+const max_growth = 3
+
 // How many upcoming changes a caller asks for. Twenty always fit in one datagram.
 type Count = Int where 0 <= it <= 20
 const default_count = 2
@@ -75,10 +78,14 @@ fn answer(zones: Zones, command: Command, arguments: [Str]) -> Text fails Refusa
 // Returns none unless the datagram begins with a tag and a command. No reply begins that way, so a
 // forged sender can't set two servers answering each other forever.
 pub fn reply_to(zones: Zones, datagram: [u8]) -> Text? {
+  claim if result is some(reply) { reply.size <= 3 * datagram.size }
+
   words = (try datagram.utf8()).words().list()
   [tag, verb, ..] = words[..] else return none
   if not is_tag(tag) { return none }
   command = try Command.from_name(verb)
   body = answer(zones, command, words[2..]) catch refusal { "error {refusal.code}\n" }
-  "{tag} {body}"
+  reply = "{tag} {body}"
+  if reply.size <= max_growth * datagram.size { return reply }
+  "{tag} pad {reply.size.ceil_div(max_growth)}\n"
 }

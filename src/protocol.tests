@@ -1,3 +1,4 @@
+import ./source
 import ./timeline { Change }
 
 fn sample_zones() -> Zones {
@@ -9,7 +10,7 @@ fn sample_zones() -> Zones {
   Map.of_pairs([("Europe/Paris", Frozen.of(paris))])
 }
 
-fn ask(request: Str) -> Text? { reply_to(sample_zones(), request) }
+fn ask(request: Str) -> Text? { reply_to(sample_zones(), request.pad_end(300)) }
 
 test "an instant is converted to local time, with the next two changes" {
   expect ask("a1 local Europe/Paris 1800000000") == """
@@ -62,4 +63,48 @@ test "a datagram that isn't a request gets no reply" {
   expect ask(each("", "1", "1 error bad-request\n", "GET / HTTP/1.1", "? local UTC 0")) is none
   expect ask("{"x".repeat(17)} local Europe/Paris 0") is none
   expect reply_to(sample_zones(), [0xff, ' ', 'l']) is none
+}
+
+test "a request that's too short for its reply is told the least size that will do" {
+  request = "1 local Europe/Paris 0"
+  expect reply_to(sample_zones(), request) == "1 pad 31\n"
+  expect reply_to(sample_zones(), request.pad_end(30)) == "1 pad 31\n"
+  expect reply_to(sample_zones(), request.pad_end(31)) == ask(request)
+  expect reply_to(sample_zones(), "1 utc") == "1 pad 7\n"
+}
+
+test "no reply is taken for a request" {
+  reply = reply_to(
+    sample_zones(),
+    each(
+      "1 utc",
+      "local local",
+      "utc utc Europe/Paris 2027-03-28T02:30:00",
+      "local local Europe/Paris 0 0",
+    ),
+  ) else panic("a request is answered")
+  expect reply_to(sample_zones(), reply) is none
+}
+
+// Sets the clocks back by a minute each minute, with every field of a reply at its longest.
+fn zone_that_keeps_going_back(changes: Int) -> Text {
+  var text = "Zone Z "
+  for i in 0..changes { text.add("-23:{i} - ABCDEFGHIJKLMNOP 9000 Jan 1 0:{i}u\n") }
+  text + "-23:{changes} - ABCDEFGHIJKLMNOP\n"
+}
+
+test "300 bytes are enough for the longest replies" {
+  zones = compile.compile(zone_that_keeps_going_back(20))
+  tag = "t".repeat(16)
+  changes = reply_to(zones, "{tag} local Z 0 20".pad_end(300)) else ""
+  expect changes.size == 892 and changes.ends_with("end\n")
+  instants = reply_to(zones, "{tag} utc Z 8999-12-31T00:59:30".pad_end(300)) else ""
+  expect instants.starts_with("{tag} repeated\n") and instants.lines().size == 1 + 21
+}
+
+test "a zone whose instants might not fit in a reply is refused" {
+  expect compile.compile(zone_that_keeps_going_back(21)) fails source.Mistake {
+    line: 22,
+    message: "the clocks change over 20 times in two days",
+  }
 }
