@@ -1,0 +1,48 @@
+#!/usr/bin/env python3
+"""Runs the built server with the most changes, the largest datagrams, noise and many callers."""
+import concurrent.futures
+import pathlib
+import random
+import socket
+import sys
+
+sys.dont_write_bytecode = True
+from client import ADDRESS, Client, server
+
+RULES = """\
+Rule Always 0 max - Mar lastSun 1:00u 1:00 S
+Rule Always 0 max - Oct lastSun 1:00u 0    -
+""" + "".join(f"Zone Z{i} 1:00 Always CE%sT\n" for i in range(100))
+FIRST_INSTANT, LAST_INSTANT = -62_167_222_800, 253_402_297_199
+
+
+def check_paging():
+    instants = [at for at, _ in Client().changes("Z0", FIRST_INSTANT, LAST_INSTANT)]
+    assert len(instants) == 20_000 and instants == sorted(set(instants))
+
+
+def check_round_trips(seed):
+    client, rng = Client(), random.Random(seed)
+    for _ in range(500):
+        zone, instant = f"Z{rng.randrange(100)}", rng.randint(FIRST_INSTANT, LAST_INSTANT)
+        _, local, *setting = client.ask(f"local {zone} {instant} 20")[0]
+        assert [str(instant), *setting] in client.ask(f"utc {zone} {local}")[1:], (zone, instant)
+
+
+def check_noise():
+    client, rng = Client(), random.Random(0)
+    with socket.socket(type=socket.SOCK_DGRAM) as stranger:
+        for _ in range(200):
+            for size in 0, 1, 1200, 1201, 65_507:
+                start = rng.choice([b"", b"1 utc Z0 ", b"1 local Z0 "])
+                stranger.sendto((start + rng.randbytes(size))[:size], ADDRESS)
+            assert client.ask("local Z0 0 0")[0][0] == "ok"
+    assert client.ask("local Z0 0 0".ljust(1200 - len("201 ")))[0][0] == "ok"
+
+
+pathlib.Path("rules.txt").write_text(RULES)
+with server("rules.txt"):
+    check_paging()
+    check_noise()
+    with concurrent.futures.ThreadPoolExecutor(40) as pool:
+        list(pool.map(check_round_trips, range(40)))
