@@ -25,21 +25,34 @@ pub fn LocalTime.at(instant: Instant, offset: Offset) -> LocalTime? {
   LocalTime { seconds: try WallSeconds.of(instant + offset) }
 }
 
-// Writes the time as 2027-03-28T02:30:00.
-pub fn LocalTime.format(self) -> Text {
-  date = time.Date.from_day_number(@seconds.floor_div(seconds_per_day))
-  second = @seconds.floor_mod(seconds_per_day)
-  (hour, minute) = (second / 3600, second / 60 % 60)
-  "{date}T{hour.zero_pad(2)}:{minute.zero_pad(2)}:{(second % 60).zero_pad(2)}"
+fn LocalTime.date(self) -> time.Date {
+  time.Date.from_day_number(@seconds.floor_div(seconds_per_day))
 }
+
+fn LocalTime.clock(self) -> time.TimeOfDay {
+  second = @seconds.floor_mod(seconds_per_day)
+  time.TimeOfDay { hour: second / 3600, minute: second / 60 % 60, second: second % 60, ms: 0 }
+}
+
+// Writes the time as 2027-03-28T02:30:00.
+pub fn LocalTime.format(self) -> Text { "{@date()}T{@clock()}" }
 
 // Reads exactly what `format` writes.
 pub fn LocalTime.parse(text: Str) -> LocalTime? {
-  (date_text, rest) = text.cut('T')
-  date = try time.Date.parse(date_text)
-  clock_text = try rest
-  if clock_text.size != "00:00:00".size { return none }
-  clock = try time.TimeOfDay.parse(clock_text)
+  if text.size != 19 or text[10] != 'T' { return none }
+  date = try time.Date.parse(text.bytes[..10])
+  clock = try time.TimeOfDay.parse(text.bytes[11..])
   second = clock.hour * 3600 + clock.minute * 60 + clock.second
   LocalTime { seconds: date.day_number() * seconds_per_day + second }
+}
+
+pub proof fn a_written_time_reads_back(local: LocalTime) {
+  claim LocalTime.parse(local.format()) == some(local)
+
+  text = local.format()
+  time.date_round_trip_from_day(local.seconds.floor_div(seconds_per_day))
+  time.date_text_round_trip(local.date(), text.bytes[..10])
+  prove text.size == 19 and text[10] == 'T'
+  prove time.Date.parse(text.bytes[..10]) == some(local.date())
+  prove time.TimeOfDay.parse(text.bytes[11..]) == some(local.clock())
 }

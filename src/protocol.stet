@@ -78,6 +78,7 @@ fn answer(zones: Zones, command: Command, arguments: [Str]) -> Text fails Refusa
 // Returns none unless the datagram begins with a tag and a command. No reply begins that way, so a
 // forged sender can't set two servers answering each other forever.
 pub fn reply_to(zones: Zones, datagram: [u8]) -> Text? {
+  claim never panics
   claim if result is some(reply) { reply.size <= 3 * datagram.size }
 
   words = (try datagram.utf8()).words().list()

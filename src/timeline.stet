@@ -58,6 +58,11 @@ pub fn Timeline.setting_at(self, instant: Int) -> read Setting {
 
 // Returns none if the local year isn't from 0000 to 9999.
 pub fn Timeline.to_local(self, instant: Instant) -> LocalTime? {
+  // The bounds are 0000-01-01T00:00:00 and 9999-12-31T23:59:59.
+  spec seconds = instant + @setting_at(instant).offset
+  claim (result is not none) == (-62_167_219_200 <= seconds <= 253_402_300_799)
+  claim if result is some(local) { local.seconds == seconds }
+
   LocalTime.at(instant, @setting_at(instant).offset)
 }
 
