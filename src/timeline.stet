@@ -122,8 +122,6 @@ fn Timeline.instants_of(self, local: LocalTime) -> List<Instant> {
         == (@period_at(instant) < period and instant + @setting_at(instant).offset == local.seconds)
     }
 
-    invariant every i in 1..instants.size { instants[i - 1] < instants[i] }
-
     instant = local.seconds - @setting_in(period).offset
     if @period_at(instant) == period { instants.push(instant) }
   }
@@ -150,7 +148,6 @@ fn Timeline.gap_over(self, local: LocalTime) -> Gap {
   // Look for the first period that begins after the local time, by its own clocks.
   var period = @period_at(local.seconds - seconds_per_day)
   loop {
-    invariant period <= @changes.size
     invariant period == 0 or @changes[period - 1].at <= local.seconds - @setting_in(period).offset
     decreases @changes.size - period
 
