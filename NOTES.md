@@ -16,3 +16,20 @@
 4. Upcoming changes come in order, and none is left out or made up.
 5. A rules file with a mistake in it is refused at the start, and never served in part.
 6. No datagram can stop the server, or use it to flood someone else.
+
+## Other rules
+- Zone names are matched exactly, including their case.
+- There are no leap seconds, so 23:59:60 is a `bad-time`.
+- An instant is `out-of-range` if its local year isn't from 0000 to 9999. A number too large for 64
+  bits is a `bad-time`. Changes are listed up to a day after the end of 9999, universal time.
+- A local time that occurs three or more times is `repeated`, with all of its instants.
+- `dst` is what the file says. The tz database marks Ireland's winter as `dst`, with a negative saving.
+- Rules take effect in the order of their instants, even across a new year, and a rule is never
+  merged with another rule. `zic` differs on both, though not for any real zone.
+- A rules file is refused if it has:
+  - two rules of a zone for one instant, or a rule or an UNTIL for a time that a rule has just skipped
+  - a name that's defined twice, a missing rule set or zone, a circle of links, or no zone at all
+  - a year outside 0 to 9999, an offset or saving of 24 hours, or a time of 1000 hours
+  - a zone name over 255 bytes, an abbreviation that isn't 1 to 16 letters, digits and signs, or over
+    20 changes of one zone in two days. These keep each request and reply in one datagram.
+  - quoted fields, fractions of a second, the year `minimum` or Leap lines. tzdata.zi has none.

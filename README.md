@@ -1,4 +1,73 @@
 # Local Time Lookup
 
 A UDP server that converts between universal and local time, for devices that have no room for the
-world's time zone rules.
+world's time zone rules. It reports skipped hours, repeated hours and the next clock changes.
+
+    stet build
+    tmp/main --rules zones.txt --listen 127.0.0.1:8123
+
+Then, in bash:
+
+    $ ask() { printf '%-300s' "$*" >&3; timeout 1 dd bs=1200 count=1 status=none <&3; }
+    $ exec 3<>/dev/udp/127.0.0.1/8123
+    $ ask 1 local Europe/Paris 1800000000
+    1 ok 2027-01-15T09:00:00 3600 CET std
+    1806195600 7200 CEST dst
+    1824944400 3600 CET std
+    more
+    $ ask 2 utc Europe/Paris 2027-10-31T02:30:00
+    2 repeated
+    1824942600 7200 CEST dst
+    1824946200 3600 CET std
+    $ ask 3 utc Europe/Paris 2027-03-28T02:30:00
+    3 skipped 3600
+    1806195600 7200 CEST dst
+
+SIGTERM stops the server. It exits with 2 for a bad option or rules file, and 1 if it can't listen.
+
+## The rules file
+It has the `Rule`, `Zone` and `Link` lines of the IANA time zone database, as `man zic` describes
+them. zones.txt is a small sample. For the whole world, pass the tzdata.zi in your system's zoneinfo
+folder, which takes about 0.2 s and 45 MB. The file is read once, so restart the server when it
+changes. A mistake in it is reported with its line, and the server doesn't start.
+
+## The protocol
+A request is one datagram of up to 1200 bytes, with spaces between its words. If no reply comes, ask
+again. **Pad each request with spaces to 300 bytes,** which is always enough: a reply is never over
+three times its request's size, since a sender's address can be forged.
+
+| Request | First line of the reply | Then |
+|-|-|-|
+| `TAG local ZONE INSTANT [COUNT]` | `TAG ok LOCAL SETTING` | the next COUNT changes, and `more` or `end` |
+| `TAG utc ZONE LOCAL` | `TAG unique` | the instant |
+| | `TAG repeated` | each instant, earliest first |
+| | `TAG skipped SECONDS` | the change at which the clocks jumped that far, over this time |
+| either | `TAG pad SIZE` | nothing. Ask again, padded to SIZE bytes |
+| | `TAG error CODE` | nothing |
+
+- TAG is 1 to 16 letters and digits of your choice. A datagram that doesn't begin with a tag and
+  `local` or `utc` gets no reply.
+- INSTANT is in Unix seconds. LOCAL is written as `2027-03-28T02:30:00`, in the years 0000 to 9999.
+- SETTING is the offset in seconds ahead of universal time, the abbreviation, and `std` or `dst`.
+- Each change or instant is a line of the form `INSTANT SETTING`. Every line ends with a line feed.
+- COUNT is from 0 to 20, and is 2 if it's left out. After `more`, ask from the last change's instant
+  to get the ones that follow.
+- CODE is `bad-request`, `unknown-zone`, `bad-time`, `bad-count` or `out-of-range`.
+
+## What's proved, and what's tested
+At the start, each zone's rules become a list of changes. For any such list, it's proved that:
+- An instant's local time has the offset of the latest change at or before it.
+- Converting an instant to local time and back includes the original second, and a local time that's
+  written out reads back the same.
+- A local time gives exactly the instants at which it occurs, earliest first. It's reported as
+  skipped only if there are none, and with a change that jumps over it.
+- Upcoming changes are in order, and none is made up or left out before the last one that's listed.
+  Nothing changes before the first of them.
+
+It's also proved that a rule such as "the last Sunday" picks that day, given the day that its month
+begins on, that working out a reply never panics, and that a datagram gets at most one reply, sent
+to its sender and at most three times its size.
+
+Reading the file and turning its rules into the list of changes are only tested: against a clock
+that ticks through generated rules, and against what `zic` compiled for every real zone. Reading a
+request's words and laying out its reply are only tested too, and so is that 300 bytes are enough.
