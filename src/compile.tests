@@ -43,6 +43,37 @@ test "a new abbreviation is a change, and a line that alters nothing isn't" {
   expect history("Zone Z 0 - A 1980\n0 - A 1990\n0 - B") == ["0 A", "1990-01-01T00:00:00Z 0 B"]
 }
 
+// This is what Britain did, when its summer time became standard time.
+test "a new daylight flag is a change by itself" {
+  expect history("Zone Z 0 1 BST 1968 Oct 27\n1 - BST")
+    == ["3600 BST dst", "1968-10-26T23:00:00Z 3600 BST"]
+}
+
+test "an abbreviation can have 16 bytes and no more, however it's put together" {
+  expect history("Zone Z 0 - ABCDEFGHIJKLMNOP") == ["0 ABCDEFGHIJKLMNOP"]
+  expect refusal(
+    each(
+      "Zone Z 0 - ABCDEFGHIJKLMN+01",
+      "Zone Z 1 - ABCDEFGHIJKLMN%z",
+      "Zone Z 0 1 A/ABCDEFGHIJKLMN+01",
+      "Zone Z 0 R ABCDEFGHIJKLMN%s\nRule R 1970 only - Jan 1 0 0 +01",
+    )
+  ) == "1: 'ABCDEFGHIJKLMN+01' isn't 1 to 16 letters, digits and signs"
+}
+
+// Changes 20 times in the first minutes of 1970, and then once more at this universal time.
+fn crowded_zone(last: Str) -> Text {
+  var text = "Zone Z "
+  for i in 0..20 { text.add("0 - A{i} 1970 Jan 1 0:{i}u\n") }
+  text + "0 - B 1970 Jan {last}u\n0 - C\n"
+}
+
+test "a 21st change has to come two whole days after the first" {
+  expect refusal(crowded_zone(each("1 1:00", "2 12:00", "2 23:59:59")))
+    == "22: the clocks change over 20 times in two days"
+  expect history(crowded_zone("3 0:00")).size == 1 + 21
+}
+
 test "a zone that can't be followed is refused" {
   expect refusal("Zone Z 0 - A 1990\n0 - B {each(1980, 1990)}\n0 - C")
     == "2: this line ends before it begins"
@@ -83,6 +114,15 @@ test "a rule that's a second later than that is a change of its own" {
     == ["1973-04-29T06:59:59Z -21600 CST", "1973-04-29T08:00:00Z -18000 CDT dst"]
 }
 
+test "a line that sets the clocks forward has a rule from its first second, and none from later" {
+  expect history("{rules_of_1973}Zone Z -6 - CST 1973 Apr 29 1:00\n-5 US E%sT")[1]
+    == "1973-04-29T07:00:00Z -14400 EDT dst"
+  expect history("{rules_of_1973}Zone Z -6 - CST 1973 Apr 29 1:30\n-5 US E%sT")[1]
+    == "1973-04-29T07:30:00Z -14400 EDT dst"
+  expect history("{rules_of_1973}Zone Z -6 - CST 1973 Apr 29 0:59:59\n-5 US E%sT")[1..3]
+    == ["1973-04-29T06:59:59Z -18000 EST", "1973-04-29T07:00:00Z -14400 EDT dst"]
+}
+
 test "rules with no last year run to the end of 9999" {
   zones = compile("""
     Rule R 9990 max - Jan 1 0:00u 1 D
@@ -93,6 +133,12 @@ test "rules with no last year run to the end of 9999" {
   // The rule for the first second of 10000 makes it 15:00 on the last day of 9999.
   expect zones["Z"].changes.size == 21
   expect zones["Z"].to_local(253_402_300_800)?.format() == "9999-12-31T15:00:00"
+}
+
+test "changes are kept up to a day after the end of 9999, and no later" {
+  expect compile("Zone Z 0 - A 9999 Dec 31 47:59:59\n0 - B")["Z"].changes.map(change => change.at)
+    == [253_402_387_199]
+  expect history("Zone Z 0 - A 9999 Dec 31 48:00\n0 - B") == ["0 A"]
 }
 
 test "a zone whose rules are missing or don't fit is refused" {

@@ -47,6 +47,38 @@ test "the first and last local times convert both ways" {
   expect ask("1 local Europe/Paris 253402297200") == "1 error out-of-range\n"
 }
 
+fn ask_about(rules: Str, request: Str) -> Text? {
+  reply_to(compile.compile(rules), request.pad_end(300))
+}
+
+test "a zone west of Greenwich is told of a change on the last evening of 9999" {
+  rules = "Zone Z -10 - A 9999 Dec 31 22:00\n-9 - B"
+  expect ask_about(rules, "1 local Z 253402329599")
+    == "1 ok 9999-12-31T21:59:59 -36000 A std\n253402329600 -32400 B std\nend\n"
+  expect ask_about(rules, "1 utc Z 9999-12-31T22:30:00")
+    == "1 skipped 3600\n253402329600 -32400 B std\n"
+}
+
+// This is what Samoa did.
+test "a whole day can be skipped" {
+  rules = "Zone Z -11 1 %z 2011 Dec 29 24:00\n13 1 %z"
+  expect ask_about(rules, "1 utc Z 2011-12-29T23:59:59") == "1 unique\n1325239199 -36000 -10 dst\n"
+  expect ask_about(rules, "1 utc Z 2011-12-30T{each("00:00:00", "23:59:59")}")
+    == "1 skipped 86400\n1325239200 50400 +14 dst\n"
+  expect ask_about(rules, "1 utc Z 2011-12-31T00:00:00") == "1 unique\n1325239200 50400 +14 dst\n"
+}
+
+test "the clocks can jump by almost two days, either way" {
+  expect ask_about(
+    "Zone Z -23:59:59 - A 1970 Jan 1 0u\n23:59:59 - B",
+    "1 utc Z 1970-01-01T00:00:00",
+  ) == "1 skipped 172798\n0 86399 B std\n"
+  expect ask_about(
+    "Zone Z 23:59:59 - A 1970 Jan 1 0u\n-23:59:59 - B",
+    "1 utc Z 1970-01-01T00:00:00",
+  ) == "1 repeated\n-86399 86399 A std\n86399 -86399 B std\n"
+}
+
 test "a bad request is told what's wrong with it" {
   expect ask("1 local") == "1 error bad-request\n"
   expect ask("1 local Europe/Paris 0 1 2") == "1 error bad-request\n"
