@@ -70,6 +70,14 @@ fn Schedule.day_in(self, year: Year) -> Int {
 
 // The Unix second, in a place with this standard offset and this much daylight saving until then.
 pub fn Schedule.instant_in(self, year: Year, standard: Offset, saving: Offset) -> Int {
+  // The schedule's own clock then reads its day and its time.
+  spec reading = @day_in(year) * 86_400 + @at
+  claim match @basis {
+    :wall => result + standard + saving == reading
+    :standard => result + standard == reading
+    :universal => result == reading
+  }
+
   offset = match @basis {
     :wall => standard + saving
     :standard => standard
