@@ -20,6 +20,10 @@ pub data LocalTime { seconds: WallSeconds }
 pub type Instant = Int where first_second - seconds_per_day <= it <= last_instant
 pub const last_instant = last_second + seconds_per_day
 
+// A rule or an UNTIL can name a Unix second that's some way outside Instant's range. This range is
+// far wider than that, and still too narrow for a sum to overflow.
+pub type UnixSecond = Int where -(1 << 40) < it < 1 << 40
+
 // Returns none if the local year isn't from 0000 to 9999.
 pub fn LocalTime.at(instant: Instant, offset: Offset) -> LocalTime? {
   LocalTime { seconds: try WallSeconds.of(instant + offset) }

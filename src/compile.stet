@@ -1,9 +1,9 @@
 // Turns a rules file into a timeline for each zone, with every change to the end of 9999.
 
-import ./calendar { Offset }
+import ./calendar { Offset, UnixSecond }
 import ./fields { Saving }
 import ./rule_set { RuleSet }
-import ./source { Era, Mistake }
+import ./source { Era, Mistake, Source }
 import ./timeline { Change, Setting, Timeline }
 
 // A local time can recur once for each change within a day of it, and one reply lists them all.
@@ -44,10 +44,20 @@ fn setting_of(era: Era, saving: Saving, letters: Str?) -> Frozen<Setting> {
 }
 
 // What the clocks do during one era.
-type Span { first: Frozen<Setting>, changes: List<Change> = [], end: Int? }
+type Span { first: Frozen<Setting>, changes: List<Change> = [], end: UnixSecond? }
+
+// Whether the changes are in order, after the era's start and before its end.
+spec fn Span.fits(self, era: Era, start: Start?) -> Bool {
+  timeline.is_in_order(@changes)
+    and (@end is none) == (era.until is none)
+    and every change in @changes {
+      (if start is some(opening) { opening.at < change.at })
+        and (if @end is some(end) { change.at < end })
+    }
+}
 
 // When an era begins, and the offset that the era before it ended with.
-type Start { at: Int, offset_before: Offset }
+type Start { at: UnixSecond, offset_before: Offset }
 
 // Whether a rule has already taken effect when an era begins at this offset. If the era sets the
 // clocks back, that includes a rule whose time they had already reached. So a place that moves one
@@ -57,6 +67,11 @@ fn Start.includes(self, firing_at: Int, offset: Int) -> Bool {
 }
 
 fn ruled_span(era: Era, set: RuleSet, start: Start?) -> Span {
+  claim if succeeds { result.fits(era, start) }
+  claim if fails mistake {
+    mistake.line == era.line or set.rules.any(rule => rule.line == mistake.line)
+  }
+
   var firings = set.firings(era.standard, era.until)
   last_saving = if firings.last() is some(last) { set.rules[last.rule].saving.seconds } else { 0 }
   end = era.until?.instant(era.standard, last_saving)
@@ -72,7 +87,13 @@ fn ruled_span(era: Era, set: RuleSet, start: Start?) -> Span {
 
   var saving = Saving {}, letters: Text? = set.first_standard_rule()?.letters
   var changes = List<Change>(), settings = Map<Size, Frozen<Setting>>()
-  for firing in firings {
+  for i, firing in firings {
+    invariant timeline.is_in_order(changes)
+    invariant every change in changes {
+      (any j in 0..i { change.at == firings[j].at })
+        and if start is some(opening) { opening.at < change.at }
+    }
+
     rule = set.rules[firing.rule]
     if changes.is_empty()
         and start is some(opening)
@@ -91,6 +112,15 @@ fn ruled_span(era: Era, set: RuleSet, start: Start?) -> Span {
 
 type RuleSets = Map<Text, RuleSet>
 
+fn rule_sets_of(parsed: Source) -> RuleSets {
+  claim every name: Text { result.has(name) == parsed.rule_sets.has(name) }
+  claim every name, set in result { parsed.rule_sets.get(name) == some(set.rules) }
+
+  var rule_sets: RuleSets = Map()
+  for name, rules in parsed.rule_sets { rule_sets[name] = RuleSet(rules) }
+  rule_sets
+}
+
 fn span_of(era: Era, rule_sets: RuleSets, start: Start?) -> Span {
   match era.savings {
     :fixed(saving) => Span {
@@ -106,6 +136,10 @@ fn span_of(era: Era, rule_sets: RuleSets, start: Start?) -> Span {
 
 // Leaves out a change that alters nothing, or that's after the last instant.
 fn record(edit zone: Timeline, era: Era, take change: Change) {
+  proved require every earlier in zone.changes { earlier.at < change.at }
+  claim zone.changes == old zone.changes or zone.changes == old zone.changes + [old change]
+  claim if fails mistake { mistake.line == era.line }
+
   if change.at > calendar.last_instant or change.setting.value == zone.setting_at(change.at) {
     return
   }
@@ -118,15 +152,44 @@ fn record(edit zone: Timeline, era: Era, take change: Change) {
   if not zone.add(change) { panic("changes are recorded in order") }
 }
 
+fn record_all(edit zone: Timeline, era: Era, changes: [Change]) {
+  proved require timeline.is_in_order(changes)
+  proved require every earlier in zone.changes {
+    every change in changes { earlier.at < change.at }
+  }
+
+  claim every each in zone.changes { (old zone.changes).has(each) or changes.has(each) }
+  claim if fails mistake { mistake.line == era.line }
+  claim never panics
+
+  for change in changes { record(edit zone, era, change) }
+}
+
 fn compile_zone(eras: [Era], rule_sets: RuleSets) -> Timeline {
-  var span = span_of(eras[0], rule_sets, none), zone = Timeline(span.first)
-  for change in span.changes { record(edit zone, eras[0], change) }
-  for era in eras[1..] {
-    at = span.end else panic("an era that's continued has an end")
+  proved require source.is_chained(eras, false)
+  claim if fails mistake {
+    eras.any(era => era.line == mistake.line)
+      or any _, set in rule_sets { set.rules.any(rule => rule.line == mistake.line) }
+  }
+
+  claim never panics
+
+  opening = span_of(eras[0], rule_sets, none)
+  var zone = Timeline(opening.first), last_end = opening.end
+  record_all(edit zone, eras[0], opening.changes)
+  for i in 1..eras.size {
+    invariant (last_end is none) == (i == eras.size)
+    invariant if last_end is some(end) {
+      every change in zone.changes { change.at < end }
+    }
+
+    era = eras[i]
+    at = last_end else panic("an era that's continued has an end")
     span = span_of(era, rule_sets, Start { at, offset_before: zone.setting_at(at).offset })
     if span.end is some(end) and end <= at { fail mistake(era, "this line ends before it begins") }
     record(edit zone, era, Change { at, setting: span.first })
-    for change in span.changes { record(edit zone, era, change) }
+    record_all(edit zone, era, span.changes)
+    last_end = span.end
   }
 
   zone
@@ -136,10 +199,37 @@ fn compile_zone(eras: [Era], rule_sets: RuleSets) -> Timeline {
 pub type Zones = Map<Text, Frozen<Timeline>>
 
 pub fn compile(text: Str) -> Zones fails Mistake {
+  // Every file is either compiled, or refused with one of its lines.
+  claim never panics
+  claim terminates
+  claim if fails mistake { 1 <= mistake.line <= max(text.lines().size, 1) }
+
+  // A file is never served in part.
+  claim if succeeds {
+    source.parse(text) returns parsed and every name: Text {
+      result.has(name) == (parsed.zones.has(name) or parsed.links.has(name))
+    }
+  }
+
   parsed = source.parse(text)
-  var rule_sets: RuleSets = Map(), zones: Zones = Map()
-  for name, rules in parsed.rule_sets { rule_sets[name] = RuleSet(rules) }
-  for name, eras in parsed.zones { zones[name] = Frozen.of(compile_zone(eras, rule_sets)) }
-  for name, link in parsed.links { zones[name] = zones[parsed.follow(link)] }
+  rule_sets = rule_sets_of(parsed)
+  var zones: Zones = Map()
+  for name, eras in parsed.zones {
+    invariant every each: Text {
+      zones.has(each) == (parsed.zones.has(each) and not _rest.has(each))
+    }
+
+    zones[name] = Frozen.of(compile_zone(eras, rule_sets))
+  }
+
+  for name, link in parsed.links {
+    invariant every each: Text {
+      zones.has(each)
+        == (parsed.zones.has(each) or (parsed.links.has(each) and not _rest.has(each)))
+    }
+
+    zones[name] = zones[parsed.follow(link)]
+  }
+
   zones
 }

@@ -2,7 +2,7 @@
 
 part proofs/queues
 
-import ./calendar { Offset }
+import ./calendar { Offset, UnixSecond }
 import ./fields { Saving }
 import ./schedule { Basis, Year }
 import ./source { Mistake, Rule, Until }
@@ -20,7 +20,12 @@ pub spec fn applies(rules: [Rule], rule: Int, year: Int) -> Bool {
   0 <= rule < rules.size and rules[rule].from <= year <= rules[rule].to
 }
 
-fn instant_of(rules: [Rule], occurrence: Occurrence, standard: Offset, saving: Offset) -> Int {
+fn instant_of(
+  rules: [Rule],
+  occurrence: Occurrence,
+  standard: Offset,
+  saving: Offset,
+) -> UnixSecond {
   rules[occurrence.rule].schedule.instant_in(occurrence.year, standard, saving)
 }
 
@@ -82,7 +87,7 @@ pub fn RuleSet.first_standard_rule(self) -> Rule? {
 }
 
 // A rule's position in its set, one of its years, and the Unix second when it then takes effect.
-pub data Firing { rule: Size, year: Year, at: Int }
+pub data Firing { rule: Size, year: Year, at: UnixSecond }
 
 // The earliest firing that isn't done yet, if the saving stays as it is. `done` has a count for
 // each queue.

@@ -1,7 +1,7 @@
 // When in a year a rule takes effect, such as the last Sunday of March at 01:00 universal time.
 
 import time { Day, Month }
-import ./calendar { Offset, seconds_per_day }
+import ./calendar { Offset, UnixSecond, seconds_per_day }
 
 // A rule for early in 10000 can take effect while it's still 9999 somewhere.
 pub const final_year = 10_000
@@ -69,7 +69,7 @@ fn Schedule.day_in(self, year: Year) -> Int {
 }
 
 // The Unix second, in a place with this standard offset and this much daylight saving until then.
-pub fn Schedule.instant_in(self, year: Year, standard: Offset, saving: Offset) -> Int {
+pub fn Schedule.instant_in(self, year: Year, standard: Offset, saving: Offset) -> UnixSecond {
   // The schedule's own clock then reads its day and its time.
   spec reading = @day_in(year) * 86_400 + @at
   claim match @basis {

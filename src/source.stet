@@ -1,6 +1,6 @@
 // Reads the lines of a rules file. Each is checked by itself here, and compile.stet joins them up.
 
-import ./calendar { Offset }
+import ./calendar { Offset, UnixSecond }
 import ./fields { Problem, Saving }
 import ./schedule { Schedule, Year, final_year }
 
@@ -16,7 +16,7 @@ pub data Rule { line: Int, from: Year, to: Year, schedule: Schedule, saving: Sav
 pub data Until { year: Year, schedule: Schedule }
 
 // An era ends by its own clocks, so that depends on the saving that's in force by then.
-pub fn Until.instant(self, standard: Offset, saving: Offset) -> Int {
+pub fn Until.instant(self, standard: Offset, saving: Offset) -> UnixSecond {
   @schedule.instant_in(@year, standard, saving)
 }
 
@@ -33,6 +33,30 @@ pub data Source {
   rule_sets: Map<Text, List<Rule>> = Map(),
   zones: Map<Text, List<Era>> = Map(),
   links: Map<Text, Link> = Map(),
+}
+
+// Whether each rule, era and link has a line number up to `last_line`.
+pub spec fn Source.is_within(self, last_line: Int) -> Bool {
+  (every _, rules in @rule_sets {
+    every rule in rules { 1 <= rule.line <= last_line }
+  })
+    and (every _, eras in @zones {
+      every era in eras { 1 <= era.line <= last_line }
+    })
+    and every _, link in @links { 1 <= link.line <= last_line }
+}
+
+// Whether there are eras, and each has an end but the last, which has one if the zone is open.
+pub spec fn is_chained(eras: [Era], is_open: Bool) -> Bool {
+  eras.size > 0
+    and every i, era in eras { (era.until is not none) == (is_open or i < eras.size - 1) }
+}
+
+// Whether no name is defined twice, and only `open_zone` is waiting for another line.
+pub spec fn Source.is_whole_but(self, open_zone: Text?) -> Bool {
+  (if open_zone is some(name) { @zones.has(name) }) and every name, eras in @zones {
+    is_chained(eras, open_zone == some(name)) and not @links.has(name)
+  }
 }
 
 fn problem(message: Str) -> Problem { Problem { message } }
@@ -116,6 +140,11 @@ type Keyword = rule | zone | link
 
 // Returns the name of the zone that the next line has to continue, if any.
 fn Source.add_line(edit self, line: Int, words: [Str], open_zone: Text?) -> Text? {
+  proved require words.size > 0 and line >= 1
+  proved require @is_whole_but(open_zone) and @is_within(line - 1)
+  claim if succeeds { @is_whole_but(result) and @is_within(line) }
+  claim never panics
+
   if words.any(word => word.has('"')) { fail problem("quoted fields aren't supported") }
   if open_zone is some(name) { return @add_era(name, read_era(line, words)) }
 
@@ -143,6 +172,9 @@ fn Source.add_line(edit self, line: Int, words: [Str], open_zone: Text?) -> Text
 
 // The name of the zone that a link leads to.
 pub fn Source.follow(self, link: Link) -> Text fails Mistake {
+  claim if succeeds { @zones.has(result) }
+  claim if fails mistake { mistake.line == link.line }
+
   var name = link.target
   for _ in 0..@links.size {
     if @zones.has(name) { return name }
@@ -155,6 +187,12 @@ pub fn Source.follow(self, link: Link) -> Text fails Mistake {
 }
 
 pub fn parse(text: Str) -> Source fails Mistake {
+  spec last_line = max(text.lines().size, 1)
+  claim if succeeds { result.is_whole_but(none) and result.is_within(last_line) }
+  claim if fails mistake { 1 <= mistake.line <= last_line }
+  claim never panics
+  claim terminates
+
   var source = Source {}, open_zone: Text? = none
   lines = text.lines()
   for index, content in lines {

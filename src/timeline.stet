@@ -1,12 +1,12 @@
 // A zone's whole history and future, as a list of changes. Every answer comes from here.
 
-import ./calendar { Instant, LocalTime, Offset, seconds_per_day }
+import ./calendar { Instant, LocalTime, Offset, UnixSecond, seconds_per_day }
 
 // How a zone's clocks are set for a while.
 pub data Setting { offset: Offset, abbreviation: Text, is_daylight: Bool }
 
 // A setting, and the first second in which it holds. Thousands of changes share each setting.
-pub data Change { at: Int, setting: Frozen<Setting> }
+pub data Change { at: UnixSecond, setting: Frozen<Setting> }
 
 // The changes divide time into periods. Period 0 has the first setting, and change i ends period i.
 pub type Timeline { pub readonly first: Frozen<Setting>, pub readonly changes: List<Change> }
