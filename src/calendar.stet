@@ -39,7 +39,11 @@ fn LocalTime.clock(self) -> time.TimeOfDay {
 }
 
 // Writes the time as 2027-03-28T02:30:00.
-pub fn LocalTime.format(self) -> Text { "{@date()}T{@clock()}" }
+pub fn LocalTime.format(self) -> Text {
+  claim result.size == 19
+
+  "{@date()}T{@clock()}"
+}
 
 // Reads exactly what `format` writes.
 pub fn LocalTime.parse(text: Str) -> LocalTime? {

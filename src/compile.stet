@@ -4,13 +4,10 @@ import ./calendar { Offset, UnixSecond }
 import ./fields { Saving }
 import ./rule_set { RuleSet }
 import ./source { Era, Mistake, Source }
-import ./timeline { Change, Setting, Timeline }
+import ./timeline { Abbreviation, Change, Setting, Timeline, max_abbreviation_size }
 
 // A local time can recur once for each change within a day of it, and one reply lists them all.
 const max_changes_in_two_days = 20
-
-const max_abbreviation_size = 16
-const abbreviation_bytes = ascii_set_where(c => c.is_letter() or c.is_digit() or c is '+' | '-')
 
 fn mistake(era: Era, message: Str) -> Mistake { Mistake { line: era.line, message } }
 
@@ -27,19 +24,15 @@ fn offset_name(offset: Offset) -> Text {
 fn setting_of(era: Era, saving: Saving, letters: Str?) -> Frozen<Setting> {
   offset =
     Offset.of(era.standard + saving.seconds) else fail mistake(era, "the offset reaches 24 hours")
-  abbreviation: Text = match era.format.cut('/') {
+  spelled: Text = match era.format.cut('/') {
     (standard, some(daylight)) => if saving.is_daylight { daylight } else { standard }
     (_, none) => era.format.replace("%z", offset_name(offset)).replace("%s", letters else "%s")
   }
 
-  if not 1 <= abbreviation.size <= max_abbreviation_size
-      or not abbreviation.bytes.all(byte => abbreviation_bytes.has(byte)) {
-    fail mistake(
-      era,
-      "'{abbreviation}' isn't 1 to {max_abbreviation_size} letters, digits and signs",
-    )
-  }
-
+  abbreviation = Abbreviation.of(spelled) else fail mistake(
+    era,
+    "'{spelled}' isn't 1 to {max_abbreviation_size} letters, digits and signs",
+  )
   Frozen.of(Setting { offset, abbreviation, is_daylight: saving.is_daylight })
 }
 
@@ -88,7 +81,6 @@ fn ruled_span(era: Era, set: RuleSet, start: Start?) -> Span {
   var saving = Saving {}, letters: Text? = set.first_standard_rule()?.letters
   var changes = List<Change>(), settings = Map<Size, Frozen<Setting>>()
   for i, firing in firings {
-    invariant timeline.is_in_order(changes)
     invariant every change in changes {
       (any j in 0..i { change.at == firings[j].at })
         and if start is some(opening) { opening.at < change.at }

@@ -39,25 +39,45 @@ fn read_count(word: Str) -> Count fails Refusal {
 }
 
 fn describe(setting: Setting) -> Text {
+  claim result.size <= 27
+
   "{setting.offset} {setting.abbreviation} {if setting.is_daylight { "dst" } else { "std" }}"
 }
 
-fn line(instant: Int, setting: Setting) -> Text { "{instant} {describe(setting)}\n" }
+fn line(instant: Int, setting: Setting) -> Text {
+  claim if -99_999_999_999 <= instant <= 999_999_999_999 { result.size <= 41 }
+
+  "{instant} {describe(setting)}\n"
+}
 
 fn answer_local(zone: Timeline, instant: Instant, count: Count) -> Text fails Refusal {
+  claim if succeeds { result.size <= 883 }
+
   local = zone.to_local(instant) else fail :out_of_range
   upcoming = zone.upcoming(instant, count)
   var text = "ok {local.format()} {describe(zone.setting_at(instant))}\n"
-  for change in upcoming.changes { text.add(line(change.at, change.setting.value)) }
+  for i, change in upcoming.changes {
+    invariant text.size <= 51 + 41 * i
+
+    text.add(line(change.at, change.setting.value))
+  }
+
   text.add(if upcoming.has_more { "more\n" } else { "end\n" })
   text
 }
 
 fn answer_utc(zone: Timeline, local: LocalTime) -> Text {
+  claim result.size <= 883
+
   match zone.to_universal(local) {
     :occurs(instants) => {
       var text = if instants.size == 1 { "unique\n" } else { "repeated\n" }
-      for instant in instants { text.add(line(instant, zone.setting_at(instant))) }
+      for i, instant in instants {
+        invariant text.size <= 9 + 41 * i
+
+        text.add(line(instant, zone.setting_at(instant)))
+      }
+
       text
     }
     :skipped(gap) => "skipped {gap.seconds}\n{line(gap.change.at, gap.change.setting.value)}"
@@ -65,6 +85,9 @@ fn answer_utc(zone: Timeline, local: LocalTime) -> Text {
 }
 
 fn answer(zones: Zones, command: Command, arguments: [Str]) -> Text fails Refusal {
+  // With a tag of 16 bytes and a space, that's the 900 that a request of 300 bytes can be sent.
+  claim if succeeds { result.size <= 883 }
+
   [name, _, ..] = arguments else fail :bad_request
   zone = (zones.get(name) else fail :unknown_zone).value
   match (command, arguments[1..]) {
@@ -79,7 +102,7 @@ fn answer(zones: Zones, command: Command, arguments: [Str]) -> Text fails Refusa
 // forged sender can't set two servers answering each other forever.
 pub fn reply_to(zones: Zones, datagram: [u8]) -> Text? {
   claim never panics
-  claim if result is some(reply) { reply.size <= 3 * datagram.size }
+  claim if result is some(reply) { reply.size <= 3 * datagram.size and reply.size <= 900 }
 
   words = (try datagram.utf8()).words().list()
   [tag, verb, ..] = words[..] else return none

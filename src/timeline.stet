@@ -2,8 +2,15 @@
 
 import ./calendar { Instant, LocalTime, Offset, UnixSecond, seconds_per_day }
 
+pub const max_abbreviation_size = 16
+
+// It's one word of a reply, and a short one.
+pub type Abbreviation = Text
+  where 1 <= it.size <= max_abbreviation_size
+    and it.bytes.all(byte => byte.is_letter() or byte.is_digit() or byte is '+' | '-')
+
 // How a zone's clocks are set for a while.
-pub data Setting { offset: Offset, abbreviation: Text, is_daylight: Bool }
+pub data Setting { offset: Offset, abbreviation: Abbreviation, is_daylight: Bool }
 
 // A setting, and the first second in which it holds. Thousands of changes share each setting.
 pub data Change { at: UnixSecond, setting: Frozen<Setting> }
@@ -11,6 +18,11 @@ pub data Change { at: UnixSecond, setting: Frozen<Setting> }
 // The changes divide time into periods. Period 0 has the first setting, and change i ends period i.
 pub type Timeline { pub readonly first: Frozen<Setting>, pub readonly changes: List<Change> }
   claim is_in_order(@changes)
+
+  // These two limit the size of a reply: no two days have over 20 changes, and none is later than
+  // a day after the end of 9999.
+  claim every i in 20..@changes.size { @changes[i].at - @changes[i - 20].at >= 2 * 86_400 }
+  claim every change in @changes { change.at <= 253_402_387_199 }
 
 pub spec fn is_in_order(changes: [Change]) -> Bool {
   every i in 0..changes.size {
@@ -22,6 +34,11 @@ pub fn Timeline.new(take first: Frozen<Setting>) -> Timeline { Timeline { first,
 
 // Returns false unless the change is later than all the others.
 pub fn Timeline.add(edit self, take change: Change) -> Bool {
+  proved require change.at <= calendar.last_instant
+  proved require if @changes.size >= 20 {
+    change.at - @changes[@changes.size - 20].at >= 2 * 86_400
+  }
+
   claim result == every earlier in old @changes { earlier.at < change.at }
   claim @changes == if result { old @changes + [change] } else { old @changes }
   claim @first == old @first
@@ -111,6 +128,7 @@ fn Timeline.instants_of(self, local: LocalTime) -> List<Instant> {
   }
 
   claim every i in 1..result.size { result[i - 1] < result[i] }
+  claim result.size <= 21
 
   // An offset is less than a day, so only the periods within a day can show this time.
   first = @period_at(local.seconds - seconds_per_day)
@@ -164,7 +182,7 @@ fn Timeline.gap_over(self, local: LocalTime) -> Gap {
 
 pub fn Timeline.to_universal(self, local: LocalTime) -> Resolution {
   claim if result is :occurs(instants) {
-    instants.size > 0
+    1 <= instants.size <= 21
       and (every i in 1..instants.size { instants[i - 1] < instants[i] })
       and every instant: Instant { instants.has(instant) == (@to_local(instant) == some(local)) }
   }
