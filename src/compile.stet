@@ -1,8 +1,10 @@
 // Turns a rules file into a timeline for each zone, with every change to the end of 9999.
 
+part meaning, proofs/spans
+
 import ./calendar { Offset, UnixSecond }
 import ./fields { Saving }
-import ./rule_set { RuleSet }
+import ./rule_set { Firing, RuleSet }
 import ./source { Era, Mistake, Source }
 import ./timeline { Abbreviation, Change, Setting, Timeline, max_abbreviation_size }
 
@@ -21,14 +23,20 @@ fn offset_name(offset: Offset) -> Text {
 }
 
 // With no letters, a %s in the format stays as it is, and is refused.
-fn setting_of(era: Era, saving: Saving, letters: Str?) -> Frozen<Setting> {
+fn spell(format: Str, offset: Offset, is_daylight: Bool, letters: Text?) -> Text {
+  match format.cut('/') {
+    (standard, some(daylight)) => if is_daylight { daylight } else { standard }
+    (_, none) => format.replace("%z", offset_name(offset)).replace("%s", letters else "%s")
+  }
+}
+
+fn setting_of(era: Era, saving: Saving, letters: Text?) -> Frozen<Setting> {
+  claim if succeeds { is_set_to(result.value, era, saving, letters) }
+  claim if fails mistake { mistake.line == era.line }
+
   offset =
     Offset.of(era.standard + saving.seconds) else fail mistake(era, "the offset reaches 24 hours")
-  spelled: Text = match era.format.cut('/') {
-    (standard, some(daylight)) => if saving.is_daylight { daylight } else { standard }
-    (_, none) => era.format.replace("%z", offset_name(offset)).replace("%s", letters else "%s")
-  }
-
+  spelled = spell(era.format, offset, saving.is_daylight, letters)
   abbreviation = Abbreviation.of(spelled) else fail mistake(
     era,
     "'{spelled}' isn't 1 to {max_abbreviation_size} letters, digits and signs",
@@ -38,16 +46,6 @@ fn setting_of(era: Era, saving: Saving, letters: Str?) -> Frozen<Setting> {
 
 // What the clocks do during one era.
 type Span { first: Frozen<Setting>, changes: List<Change> = [], end: UnixSecond? }
-
-// Whether the changes are in order, after the era's start and before its end.
-spec fn Span.fits(self, era: Era, start: Start?) -> Bool {
-  timeline.is_in_order(@changes)
-    and (@end is none) == (era.until is none)
-    and every change in @changes {
-      (if start is some(opening) { opening.at < change.at })
-        and (if @end is some(end) { change.at < end })
-    }
-}
 
 // When an era begins, and the offset that the era before it ended with.
 type Start { at: UnixSecond, offset_before: Offset }
@@ -59,31 +57,37 @@ fn Start.includes(self, firing_at: Int, offset: Int) -> Bool {
   firing_at <= @at + max(@offset_before - offset, 0)
 }
 
-fn ruled_span(era: Era, set: RuleSet, start: Start?) -> Span {
-  claim if succeeds { result.fits(era, start) }
-  claim if fails mistake {
-    mistake.line == era.line or set.rules.any(rule => rule.line == mistake.line)
+// What the clocks do as these firings take effect.
+fn span_through(
+  era: Era,
+  set: RuleSet,
+  start: Start?,
+  firings: [Firing],
+  end: UnixSecond?,
+) -> Span {
+  proved require every firing in firings { firing.rule < set.rules.size }
+  claim if succeeds {
+    result.end == end and result.is_built_from(era, set, start, firings)
   }
 
-  var firings = set.firings(era.standard, era.until)
-  last_saving = if firings.last() is some(last) { set.rules[last.rule].saving.seconds } else { 0 }
-  end = era.until?.instant(era.standard, last_saving)
-
-  // The last rule may have moved the clocks forward to the era's end, or even over it.
-  if end is some(at) and firings.last() is some(last) and last.at >= at {
-    if last.at > at {
-      fail mistake(era, "this line ends at a time that its rules skip")
-    }
-
-    _ = firings.pop()
-  }
+  claim if fails mistake { mistake.line == era.line }
 
   var saving = Saving {}, letters: Text? = set.first_standard_rule()?.letters
   var changes = List<Change>(), settings = Map<Size, Frozen<Setting>>()
   for i, firing in firings {
-    invariant every change in changes {
-      (any j in 0..i { change.at == firings[j].at })
-        and if start is some(opening) { opening.at < change.at }
+    spec included = i - changes.size
+
+    invariant included >= 0 and is_split_at(included, changes, era, set, start, firings)
+    invariant if included == 0 {
+      saving == Saving {} and letters == set.first_standard_rule()?.letters
+    } else {
+      saving == set.rules[firings[included - 1].rule].saving
+        and letters == some(set.rules[firings[included - 1].rule].letters)
+    }
+
+    invariant every position, setting in settings {
+      position < set.rules.size
+        and is_set_to(setting.value, era, set.rules[position].saving, set.rules[position].letters)
     }
 
     rule = set.rules[firing.rule]
@@ -102,6 +106,36 @@ fn ruled_span(era: Era, set: RuleSet, start: Start?) -> Span {
   Span { first: setting_of(era, saving, letters), changes, end }
 }
 
+fn ruled_span(era: Era, set: RuleSet, start: Start?) -> Span {
+  claim if succeeds { result.fits(era, start) }
+  claim if succeeds {
+    any firings: List<Firing> { result.obeys(era, set, start, firings) }
+  }
+
+  claim if fails mistake {
+    mistake.line == era.line or set.rules.any(rule => rule.line == mistake.line)
+  }
+
+  firings = set.firings(era.standard, era.until)
+  last_saving = if firings.last() is some(last) { set.rules[last.rule].saving.seconds } else { 0 }
+  end = era.until?.instant(era.standard, last_saving)
+
+  // The last rule may have moved the clocks forward to the era's end, or even over it.
+  var count = firings.size
+  if end is some(at) and firings.last() is some(last) and last.at >= at {
+    if last.at > at {
+      fail mistake(era, "this line ends at a time that its rules skip")
+    }
+
+    count -= 1
+  }
+
+  span = span_through(era, set, start, firings[..count], end)
+  proof a_built_span_obeys(span, era, set, start, firings, firings[..count])
+  prove span.obeys(era, set, start, firings)
+  span
+}
+
 type RuleSets = Map<Text, RuleSet>
 
 fn rule_sets_of(parsed: Source) -> RuleSets {
@@ -114,6 +148,8 @@ fn rule_sets_of(parsed: Source) -> RuleSets {
 }
 
 fn span_of(era: Era, rule_sets: RuleSets, start: Start?) -> Span {
+  claim if succeeds { result.is_for(era, rule_sets, start) }
+
   match era.savings {
     :fixed(saving) => Span {
       first: setting_of(era, saving, none),

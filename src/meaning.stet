@@ -1,0 +1,94 @@
+// What a rules file means, for the claims in compile.stet. None of this runs.
+
+part of compile
+
+// Whether a setting is an era's standard time plus this saving.
+spec fn is_set_to(setting: Setting, era: Era, saving: Saving, letters: Text?) -> Bool {
+  setting.offset == era.standard + saving.seconds
+    and setting.is_daylight == saving.is_daylight
+    and setting.abbreviation == spell(era.format, setting.offset, saving.is_daylight, letters)
+}
+
+// Whether a setting is the one that an era has after the first `count` firings of its rules.
+spec fn is_set_after(
+  setting: Setting,
+  era: Era,
+  set: RuleSet,
+  firings: [Firing],
+  count: Int,
+) -> Bool {
+  firing = firings.get(count - 1)
+    else return is_set_to(setting, era, Saving {}, set.first_standard_rule()?.letters)
+  set.rules.get(firing.rule) is some(rule) and is_set_to(setting, era, rule.saving, rule.letters)
+}
+
+// Whether a firing's time had come when the era began, in universal time or on the wall clock.
+spec fn was_reached(start: Start, era: Era, set: RuleSet, firings: [Firing], i: Int) -> Bool {
+  firing = firings.get(i) else return false
+  wall_time = firing.at + era.standard + rule_set.saving_after(set.rules, firings, i)
+  firing.at <= start.at or wall_time <= start.at + start.offset_before
+}
+
+spec fn Span.setting_at(self, instant: Int) -> Setting {
+  if @changes.find_last_where(change => change.at <= instant) is some(i) {
+    @changes[i].setting.value
+  } else {
+    @first.value
+  }
+}
+
+spec fn Span.covers(self, start: Start?, instant: Int) -> Bool {
+  (if start is some(opening) { opening.at <= instant }) and if @end is some(end) { instant < end }
+}
+
+// Whether a firing has taken effect by an instant in the era. One that's due as the era ends never
+// does.
+spec fn Span.has_had(
+  self,
+  era: Era,
+  set: RuleSet,
+  start: Start?,
+  firings: [Firing],
+  i: Int,
+  instant: Int,
+) -> Bool {
+  firing = firings.get(i) else return false
+  (if @end is some(end) { firing.at < end })
+    and (firing.at <= instant
+      or (start is some(opening)
+        and every j in 0..=i { was_reached(opening, era, set, firings, j) }))
+}
+
+// Whether these are the times at which an era's rules take effect, and at each instant the span
+// has the setting of the latest one so far.
+spec fn Span.obeys(self, era: Era, set: RuleSet, start: Start?, firings: [Firing]) -> Bool {
+  rule_set.is_in_order(firings)
+    and rule_set.is_each_in_turn(set.rules, era.standard, firings)
+    and rule_set.stops_at(set.rules, era.standard, firings, era.until)
+    and (if era.until is some(until) {
+      @end is some(end)
+        and end == rule_set.end_after(set.rules, era.standard, firings, firings.size, until)
+    })
+    and every instant: Int {
+      every count in 0..=firings.size {
+        if @covers(start, instant)
+            and (count == 0 or @has_had(era, set, start, firings, count - 1, instant))
+            and not @has_had(era, set, start, firings, count, instant) {
+          is_set_after(@setting_at(instant), era, set, firings, count)
+        }
+      }
+    }
+}
+
+// Whether a span is what one line of a zone says.
+spec fn Span.is_for(self, era: Era, rule_sets: RuleSets, start: Start?) -> Bool {
+  (@end is none) == (era.until is none) and match era.savings {
+    :fixed(saving) => @changes.is_empty()
+      and is_set_to(@first.value, era, saving, none)
+      and if era.until is some(until) {
+        @end == some(until.schedule.instant_in(until.year, era.standard, saving.seconds))
+      }
+    :ruled(name) => rule_sets.get(name) is some(set)
+      and any firings: List<Firing> { @obeys(era, set, start, firings) }
+  }
+}
