@@ -2,7 +2,7 @@
 
 part meaning, proofs/spans
 
-import ./calendar { Offset, UnixSecond }
+import ./calendar { Instant, Offset, UnixSecond }
 import ./fields { Saving }
 import ./rule_set { Firing, RuleSet }
 import ./source { Era, Mistake, Source }
@@ -55,6 +55,12 @@ type Start { at: UnixSecond, offset_before: Offset }
 // zone west as summer time begins leaves its clocks alone, and doesn't change them twice.
 fn Start.includes(self, firing_at: Int, offset: Int) -> Bool {
   firing_at <= @at + max(@offset_before - offset, 0)
+}
+
+// Returns none after a zone's last era.
+fn Span.next_start(self) -> Start? {
+  last = @changes.last()?.setting.offset else @first.offset
+  Start { at: try @end, offset_before: last }
 }
 
 // What the clocks do as these firings take effect.
@@ -131,7 +137,6 @@ fn ruled_span(era: Era, set: RuleSet, start: Start?) -> Span {
   }
 
   span = span_through(era, set, start, firings[..count], end)
-  proof a_built_span_obeys(span, era, set, start, firings, firings[..count])
   prove span.obeys(era, set, start, firings)
   span
 }
@@ -148,7 +153,9 @@ fn rule_sets_of(parsed: Source) -> RuleSets {
 }
 
 fn span_of(era: Era, rule_sets: RuleSets, start: Start?) -> Span {
-  claim if succeeds { result.is_for(era, rule_sets, start) }
+  claim if succeeds {
+    result.is_for(era, rule_sets, start) and result.fits(era, start)
+  }
 
   match era.savings {
     :fixed(saving) => Span {
@@ -166,6 +173,17 @@ fn span_of(era: Era, rule_sets: RuleSets, start: Start?) -> Span {
 fn record(edit zone: Timeline, era: Era, take change: Change) {
   proved require every earlier in zone.changes { earlier.at < change.at }
   claim zone.changes == old zone.changes or zone.changes == old zone.changes + [old change]
+  claim if succeeds {
+    every instant: Instant {
+      zone.setting_at(instant)
+        == if instant < (old change).at {
+          (old zone).setting_at(instant)
+        } else {
+          (old change).setting.value
+        }
+    }
+  }
+
   claim if fails mistake { mistake.line == era.line }
 
   if change.at > calendar.last_instant or change.setting.value == zone.setting_at(change.at) {
@@ -187,6 +205,12 @@ fn record_all(edit zone: Timeline, era: Era, changes: [Change]) {
   }
 
   claim every each in zone.changes { (old zone.changes).has(each) or changes.has(each) }
+  claim if succeeds {
+    every instant: Instant {
+      zone.setting_at(instant) == latest(changes, instant, (old zone).setting_at(instant))
+    }
+  }
+
   claim if fails mistake { mistake.line == era.line }
   claim never panics
 
@@ -195,6 +219,7 @@ fn record_all(edit zone: Timeline, era: Era, changes: [Change]) {
 
 fn compile_zone(eras: [Era], rule_sets: RuleSets) -> Timeline {
   proved require source.is_chained(eras, false)
+  claim if succeeds { is_as_written(result, eras, rule_sets) }
   claim if fails mistake {
     eras.any(era => era.line == mistake.line)
       or any _, set in rule_sets { set.rules.any(rule => rule.line == mistake.line) }
@@ -203,28 +228,82 @@ fn compile_zone(eras: [Era], rule_sets: RuleSets) -> Timeline {
   claim never panics
 
   opening = span_of(eras[0], rule_sets, none)
-  var zone = Timeline(opening.first), last_end = opening.end
+  spec var spans: List<Span> = [opening]
+  var next_start = opening.next_start(), zone = Timeline(opening.first)
   record_all(edit zone, eras[0], opening.changes)
   for i in 1..eras.size {
-    invariant (last_end is none) == (i == eras.size)
-    invariant if last_end is some(end) {
-      every change in zone.changes { change.at < end }
+    invariant spans.size == i and is_joined_from(zone, spans, eras, rule_sets)
+    invariant next_start == start_of(spans, i) and (next_start is none) == (i == eras.size)
+    invariant if next_start is some(start) {
+      (every change in zone.changes { change.at < start.at })
+        and every each in spans { each.end is some(end) and end <= start.at }
     }
 
     era = eras[i]
-    at = last_end else panic("an era that's continued has an end")
-    span = span_of(era, rule_sets, Start { at, offset_before: zone.setting_at(at).offset })
-    if span.end is some(end) and end <= at { fail mistake(era, "this line ends before it begins") }
-    record(edit zone, era, Change { at, setting: span.first })
+    start = next_start else panic("an era that's continued has an end")
+    span = span_of(era, rule_sets, start)
+    if span.end is some(end) and end <= start.at {
+      fail mistake(era, "this line ends before it begins")
+    }
+
+    spec before = zone
+    record(edit zone, era, Change { at: start.at, setting: span.first })
     record_all(edit zone, era, span.changes)
-    last_end = span.end
+    next_start = span.next_start()
+    proof joins_one_more(before, zone, spans, span, eras, rule_sets, start)
+    spec spans += [span]
   }
 
+  proof joined_spans_are_as_written(zone, spans, eras, rule_sets)
   zone
 }
 
 // A link shares its zone's timeline.
 pub type Zones = Map<Text, Frozen<Timeline>>
+
+fn add_links(edit zones: Zones, parsed: Source) {
+  proved require every name: Text { zones.has(name) == parsed.zones.has(name) }
+  proved require parsed.is_whole_but(none)
+  claim if succeeds {
+    (every name: Text {
+      zones.has(name) == (parsed.zones.has(name) or parsed.links.has(name))
+    })
+      and (every name, zone in old zones { identical(zones[name], zone) })
+      and every name, link in parsed.links {
+        zones.has(link.target) and zones[name] == zones[link.target]
+      }
+  }
+
+  claim if fails mistake {
+    any _, link in parsed.links { link.line == mistake.line }
+  }
+
+  claim never panics
+
+  for name, link in parsed.links {
+    invariant every each: Text {
+      zones.has(each)
+        == (parsed.zones.has(each) or (parsed.links.has(each) and not _rest.has(each)))
+    }
+
+    invariant every each, zone in old zones { identical(zones[each], zone) }
+    invariant every each, done in parsed.links {
+      _rest.has(each)
+        or (parsed.destination(done.target, parsed.links.size) is some(last)
+          and zones[each] == (old zones)[last])
+    }
+
+    zones[name] = zones[parsed.follow(link)]
+  }
+
+  prove every name, link in parsed.links {
+    zones.has(link.target) and zones[name] == zones[link.target]
+  } by {
+    if parsed.links.get(link.target) is some(next) {
+      source.more_steps_lead_to_the_same_zone(parsed, next.target, parsed.links.size - 1)
+    }
+  }
+}
 
 pub fn compile(text: Str) -> Zones fails Mistake {
   // Every file is either compiled, or refused with one of its lines.
@@ -239,6 +318,19 @@ pub fn compile(text: Str) -> Zones fails Mistake {
     }
   }
 
+  // At every instant, a zone has the setting that its lines and rules say, and so do its links.
+  claim if succeeds and source.parse(text) returns parsed {
+    every name, eras in parsed.zones {
+      is_as_written(result[name].value, eras, rule_sets_of(parsed))
+    }
+  }
+
+  claim if succeeds and source.parse(text) returns parsed {
+    every name, link in parsed.links {
+      result.has(link.target) and result[name] == result[link.target]
+    }
+  }
+
   parsed = source.parse(text)
   rule_sets = rule_sets_of(parsed)
   var zones: Zones = Map()
@@ -247,17 +339,12 @@ pub fn compile(text: Str) -> Zones fails Mistake {
       zones.has(each) == (parsed.zones.has(each) and not _rest.has(each))
     }
 
+    invariant every each, zone in zones { is_as_written(zone.value, parsed.zones[each], rule_sets) }
+
     zones[name] = Frozen.of(compile_zone(eras, rule_sets))
   }
 
-  for name, link in parsed.links {
-    invariant every each: Text {
-      zones.has(each)
-        == (parsed.zones.has(each) or (parsed.links.has(each) and not _rest.has(each)))
-    }
-
-    zones[name] = zones[parsed.follow(link)]
-  }
-
+  add_links(edit zones, parsed)
+  prove every name, eras in parsed.zones { is_as_written(zones[name].value, eras, rule_sets) }
   zones
 }

@@ -29,13 +29,13 @@ spec fn was_reached(start: Start, era: Era, set: RuleSet, firings: [Firing], i: 
   firing.at <= start.at or wall_time <= start.at + start.offset_before
 }
 
-spec fn Span.setting_at(self, instant: Int) -> Setting {
-  if @changes.find_last_where(change => change.at <= instant) is some(i) {
-    @changes[i].setting.value
-  } else {
-    @first.value
-  }
+// The setting of the latest change at or before an instant, if there is one.
+spec fn latest(changes: [Change], instant: Int, otherwise: Setting) -> Setting {
+  i = changes.find_last_where(change => change.at <= instant) else return otherwise
+  changes[i].setting.value
 }
+
+spec fn Span.setting_at(self, instant: Int) -> Setting { latest(@changes, instant, @first.value) }
 
 spec fn Span.covers(self, start: Start?, instant: Int) -> Bool {
   (if start is some(opening) { opening.at <= instant }) and if @end is some(end) { instant < end }
@@ -90,5 +90,33 @@ spec fn Span.is_for(self, era: Era, rule_sets: RuleSets, start: Start?) -> Bool 
       }
     :ruled(name) => rule_sets.get(name) is some(set)
       and any firings: List<Firing> { @obeys(era, set, start, firings) }
+  }
+}
+
+// Each line begins when the one before it ends. The first has always been in force.
+spec fn start_of(spans: [Span], i: Int) -> Start? {
+  before = try spans.get(i - 1)
+  at = try before.end
+  Start { at, offset_before: before.setting_at(at).offset }
+}
+
+// Whether each span is what its line says, and the zone has its setting for as long as it lasts.
+spec fn is_joined_from(zone: Timeline, spans: [Span], eras: [Era], rule_sets: RuleSets) -> Bool {
+  spans.size <= eras.size and every i, span in spans {
+    start = start_of(spans, i)
+    span.is_for(eras[i], rule_sets, start)
+      and (if start is some(opening) and span.end is some(end) { opening.at < end })
+      and every instant: Instant {
+        if span.covers(start, instant) { zone.setting_at(instant) == span.setting_at(instant) }
+      }
+  }
+}
+
+// Whether a timeline is what a zone's lines say, at every instant.
+spec fn is_as_written(zone: Timeline, eras: [Era], rule_sets: RuleSets) -> Bool {
+  opaque
+
+  any spans: List<Span> {
+    spans.size == eras.size and is_joined_from(zone, spans, eras, rule_sets)
   }
 }

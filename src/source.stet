@@ -170,13 +170,29 @@ fn Source.add_line(edit self, line: Int, words: [Str], open_zone: Text?) -> Text
   }
 }
 
+// The zone that a name stands for, if it's found by looking at no more than `steps` names.
+pub spec fn Source.destination(self, name: Text, steps: Int) -> Text? {
+  claim if result is some(zone) { @zones.has(zone) }
+
+  if steps <= 0 { return none }
+  if @zones.has(name) { name } else { @destination((try @links.get(name)).target, steps - 1) }
+}
+
+pub proof fn more_steps_lead_to_the_same_zone(source: Source, name: Text, steps: Int) {
+  claim if source.destination(name, steps) is some(zone) {
+    source.destination(name, steps + 1) == some(zone)
+  }
+}
+
 // The name of the zone that a link leads to.
 pub fn Source.follow(self, link: Link) -> Text fails Mistake {
-  claim if succeeds { @zones.has(result) }
+  claim if succeeds { @destination(link.target, @links.size) == some(result) }
   claim if fails mistake { mistake.line == link.line }
 
   var name = link.target
-  for _ in 0..@links.size {
+  for step in 0..@links.size {
+    invariant @destination(name, @links.size - step) == @destination(link.target, @links.size)
+
     if @zones.has(name) { return name }
     next = @links.get(name)
       else fail Mistake { line: link.line, message: "no zone is named {name}" }

@@ -41,29 +41,38 @@ spec fn Span.is_built_from(self, era: Era, set: RuleSet, start: Start?, firings:
     and is_set_after(@first.value, era, set, firings, included)
 }
 
-// `kept` is the firings that come before the span's end.
-proof fn a_built_span_obeys(
+// Adding a line leaves the earlier ones as they were.
+proof fn joins_one_more(
+  before: Timeline,
+  zone: Timeline,
+  spans: [Span],
   span: Span,
-  era: Era,
-  set: RuleSet,
-  start: Start?,
-  firings: [Firing],
-  kept: [Firing],
+  eras: [Era],
+  rule_sets: RuleSets,
+  start: Start,
 ) {
-  require rule_set.is_in_order(firings)
-  require kept.size <= firings.size and kept == firings[..kept.size]
-  require every i, firing in firings {
-    (i < kept.size) == if span.end is some(end) { firing.at < end } else { true }
+  require 0 < spans.size < eras.size and is_joined_from(before, spans, eras, rule_sets)
+  require start_of(spans, spans.size) == some(start)
+  require every each in spans { each.end is some(end) and end <= start.at }
+  require span.is_for(eras[spans.size], rule_sets, start)
+  require if span.end is some(end) { start.at < end }
+  require every instant: Instant {
+    zone.setting_at(instant)
+      == if instant < start.at { before.setting_at(instant) } else { span.setting_at(instant) }
   }
 
-  require span.is_built_from(era, set, start, kept)
-  claim every instant: Int {
-    every count in 0..=firings.size {
-      if span.covers(start, instant)
-          and (count == 0 or span.has_had(era, set, start, firings, count - 1, instant))
-          and not span.has_had(era, set, start, firings, count, instant) {
-        is_set_after(span.setting_at(instant), era, set, firings, count)
-      }
-    }
-  }
+  claim is_joined_from(zone, spans + [span], eras, rule_sets)
+
+  prove every i in 0..=spans.size { start_of(spans + [span], i) == start_of(spans, i) }
+}
+
+proof fn joined_spans_are_as_written(
+  zone: Timeline,
+  spans: [Span],
+  eras: [Era],
+  rule_sets: RuleSets,
+) {
+  require spans.size == eras.size <= Size.max_items()
+    and is_joined_from(zone, spans, eras, rule_sets)
+  claim is_as_written(zone, eras, rule_sets) by { unfold is_as_written(zone, eras, rule_sets) }
 }
