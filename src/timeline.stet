@@ -19,6 +19,11 @@ pub data Change { at: UnixSecond, setting: Frozen<Setting> }
 pub type Timeline { pub readonly first: Frozen<Setting>, pub readonly changes: List<Change> }
   claim is_in_order(@changes)
 
+  // Each change alters something.
+  claim every i, change in @changes {
+    change.setting.value != if i == 0 { @first.value } else { @changes[i - 1].setting.value }
+  }
+
   // These two limit the size of a reply: no two days have over 20 changes, and none is later than
   // a day after the end of 9999.
   claim every i in 20..@changes.size { @changes[i].at - @changes[i - 20].at >= 2 * 86_400 }
@@ -35,6 +40,7 @@ pub fn Timeline.new(take first: Frozen<Setting>) -> Timeline { Timeline { first,
 // Returns false unless the change is later than all the others.
 pub fn Timeline.add(edit self, take change: Change) -> Bool {
   proved require change.at <= calendar.last_instant
+  proved require change.setting.value != @setting_at(change.at)
   proved require if @changes.size >= 20 {
     change.at - @changes[@changes.size - 20].at >= 2 * 86_400
   }
@@ -113,6 +119,22 @@ pub proof fn nothing_changes_unannounced(timeline: Timeline, asked: Instant, lat
 
   claim if every change in timeline.upcoming(asked, 1).changes { later < change.at } {
     timeline.setting_at(later) == timeline.setting_at(asked)
+  }
+}
+
+// The changes that a caller is told of are the seconds in which the setting really becomes another.
+pub proof fn upcoming_changes_are_the_real_ones(timeline: Timeline, asked: Instant, count: Size) {
+  spec upcoming = timeline.upcoming(asked, count)
+  claim every change in upcoming.changes {
+    timeline.setting_at(change.at) == change.setting.value
+      and timeline.setting_at(change.at - 1) != change.setting.value
+  }
+
+  claim every later: Instant {
+    if asked < later and timeline.setting_at(later) != timeline.setting_at(later - 1) {
+      (any change in upcoming.changes { change.at == later })
+        or (upcoming.has_more and every change in upcoming.changes { change.at < later })
+    }
   }
 }
 
