@@ -38,6 +38,12 @@ fn handle_datagram(socket: net.Socket, zones: Zones, datagram: Datagram) {
     to == datagram.sender and bytes.size <= 3 * datagram.bytes.size
   }
 
+  // If there's a reply, it's sent as it is.
+  claim (Udp.reply.calls.size == 1) == (protocol.reply_to(zones, datagram.bytes) is not none)
+  claim before Udp.reply(_, _, bytes) {
+    protocol.reply_to(zones, datagram.bytes) is some(reply) and bytes == reply.bytes
+  }
+
   reply = protocol.reply_to(zones, datagram.bytes) else return
 
   // To the caller, a reply that can't be sent is the same as one that the network lost.

@@ -1,5 +1,7 @@
 // Reads a request from a datagram, and writes its reply. README.md describes both.
 
+part wire
+
 import ./calendar { Instant, LocalTime }
 import ./compile { Zones }
 import ./timeline { Setting, Timeline }
@@ -39,24 +41,31 @@ fn read_count(word: Str) -> Count fails Refusal {
 }
 
 fn describe(setting: Setting) -> Text {
-  claim result.size <= 27
+  claim result + "\n" == setting_text(setting) and result.size <= 27
 
   "{setting.offset} {setting.abbreviation} {if setting.is_daylight { "dst" } else { "std" }}"
 }
 
 fn line(instant: Int, setting: Setting) -> Text {
+  claim result == line_text(instant, setting)
   claim if -99_999_999_999 <= instant <= 999_999_999_999 { result.size <= 41 }
 
   "{instant} {describe(setting)}\n"
 }
 
 fn answer_local(zone: Timeline, instant: Instant, count: Count) -> Text fails Refusal {
+  claim if succeeds { result == local_text(zone, instant, count) }
+  claim if fails refusal { refusal is :out_of_range and zone.to_local(instant) is none }
   claim if succeeds { result.size <= 883 }
 
   local = zone.to_local(instant) else fail :out_of_range
   upcoming = zone.upcoming(instant, count)
   var text = "ok {local.format()} {describe(zone.setting_at(instant))}\n"
+  spec heading = text
+  prove heading == "ok " + local.format() + " " + setting_text(zone.setting_at(instant))
   for i, change in upcoming.changes {
+    invariant text
+      == heading + upcoming.changes[..i].flat_map(each => line_text(each.at, each.setting.value))
     invariant text.size <= 51 + 41 * i
 
     text.add(line(change.at, change.setting.value))
@@ -67,6 +76,7 @@ fn answer_local(zone: Timeline, instant: Instant, count: Count) -> Text fails Re
 }
 
 fn answer_utc(zone: Timeline, local: LocalTime) -> Text {
+  claim result == utc_text(zone, local)
   claim result.size <= 883
 
   match zone.to_universal(local) {
@@ -85,6 +95,10 @@ fn answer_utc(zone: Timeline, local: LocalTime) -> Text {
 }
 
 fn answer(zones: Zones, command: Command, arguments: [Str]) -> Text fails Refusal {
+  spec expected = answer_text(zones, command is :local, arguments)
+  claim if succeeds { result == expected }
+  claim if fails refusal { expected == "error " + refusal.code + "\n" }
+
   // With a tag of 16 bytes and a space, that's the 900 that a request of 300 bytes can be sent.
   claim if succeeds { result.size <= 883 }
 
@@ -103,6 +117,22 @@ fn answer(zones: Zones, command: Command, arguments: [Str]) -> Text fails Refusa
 pub fn reply_to(zones: Zones, datagram: [u8]) -> Text? {
   claim never panics
   claim if result is some(reply) { reply.size <= 3 * datagram.size and reply.size <= 900 }
+
+  // Every request is answered, and nothing else is.
+  claim (result is not none) == (datagram.utf8() is some(text) and is_request(text.words().list()))
+
+  // It gets its whole answer, or else the least size that will do, which is never over 300.
+  claim if result is some(reply) and datagram.utf8() is some(text) {
+    words = text.words().list()
+    full = full_reply(zones, words)
+    full.size <= 900
+      and reply
+        == if full.size <= 3 * datagram.size {
+          full
+        } else {
+          words[0] + " pad " + signed_decimal(full.size.ceil_div(3)) + "\n"
+        }
+  }
 
   words = (try datagram.utf8()).words().list()
   [tag, verb, ..] = words[..] else return none

@@ -1,0 +1,66 @@
+// The protocol as README.md gives it, for the claims in protocol.stet. None of this runs.
+
+part of protocol
+
+spec fn is_request(words: [Str]) -> Bool {
+  words.size >= 2
+    and words[0].size <= 16
+    and (every byte in words[0].bytes { byte is '0'..='9' | 'A'..='Z' | 'a'..='z' })
+    and (words[1] == "local" or words[1] == "utc")
+}
+
+spec fn setting_text(setting: Setting) -> [u8] {
+  signed_decimal(setting.offset)
+    + " "
+    + setting.abbreviation
+    + if setting.is_daylight { " dst\n" } else { " std\n" }
+}
+
+spec fn line_text(instant: Int, setting: Setting) -> [u8] {
+  signed_decimal(instant) + " " + setting_text(setting)
+}
+
+spec fn local_text(zone: Timeline, instant: Instant, count: Size) -> [u8] {
+  local = zone.to_local(instant) else return "error out-of-range\n"
+  upcoming = zone.upcoming(instant, count)
+  "ok "
+    + local.format()
+    + " "
+    + setting_text(zone.setting_at(instant))
+    + upcoming.changes.flat_map(change => line_text(change.at, change.setting.value))
+    + if upcoming.has_more { "more\n" } else { "end\n" }
+}
+
+spec fn utc_text(zone: Timeline, local: LocalTime) -> [u8] {
+  match zone.to_universal(local) {
+    :occurs(instants) => (if instants.size > 1 { "repeated\n" } else { "unique\n" })
+      + instants.flat_map(instant => line_text(instant, zone.setting_at(instant)))
+    :skipped(gap) => "skipped "
+      + signed_decimal(gap.seconds)
+      + "\n"
+      + line_text(gap.change.at, gap.change.setting.value)
+  }
+}
+
+// What follows the tag in the reply to a request that's long enough.
+spec fn answer_text(zones: Zones, is_local: Bool, arguments: [Str]) -> [u8] {
+  if arguments.size < 2 { return "error bad-request\n" }
+  zone = zones.get(arguments[0]) else return "error unknown-zone\n"
+  if arguments.size > (if is_local { 3 } else { 2 }) { return "error bad-request\n" }
+  if not is_local {
+    local = LocalTime.parse(arguments[1]) else return "error bad-time\n"
+    return utc_text(zone.value, local)
+  }
+
+  seconds = arguments[1].to_int() else return "error bad-time\n"
+  instant = Instant.of(seconds) else return "error out-of-range\n"
+  count = (if arguments.size == 3 { arguments[2].to_int() } else { some(2) })
+    else return "error bad-count\n"
+  if 0 <= count <= 20 { local_text(zone.value, instant, count) } else { "error bad-count\n" }
+}
+
+spec fn full_reply(zones: Zones, words: [Str]) -> [u8] {
+  require is_request(words)
+
+  words[0] + " " + answer_text(zones, words[1] == "local", words[2..])
+}
