@@ -1,6 +1,6 @@
 // Reads a request from a datagram, and writes its reply. README.md describes both.
 
-part wire
+part wire, proofs/replies
 
 import ./calendar { Instant, LocalTime }
 import ./compile { Zones }
@@ -112,8 +112,7 @@ fn answer(zones: Zones, command: Command, arguments: [Str]) -> Text fails Refusa
   }
 }
 
-// Returns none unless the datagram begins with a tag and a command. No reply begins that way, so a
-// forged sender can't set two servers answering each other forever.
+// Returns none unless the datagram is text that begins with a tag and a command.
 pub fn reply_to(zones: Zones, datagram: [u8]) -> Text? {
   claim never panics
   claim if result is some(reply) { reply.size <= 3 * datagram.size and reply.size <= 900 }
@@ -142,4 +141,43 @@ pub fn reply_to(zones: Zones, datagram: [u8]) -> Text? {
   reply = "{tag} {body}"
   if reply.size <= max_growth * datagram.size { return reply }
   "{tag} pad {reply.size.ceil_div(max_growth)}\n"
+}
+
+// Whatever local time a caller is given, asking for it back lists the instant that it began with.
+pub proof fn a_round_trip_keeps_the_second(
+  zones: Zones,
+  there: Str,
+  back: Str,
+  name: Str,
+  instant: Instant,
+  local: LocalTime,
+) {
+  spec out = there.words().list()
+  spec home = back.words().list()
+
+  require there.size >= 300 and is_request(out) and out.size == 4
+  require out[1] == "local" and out[2] == name and out[3].to_int() == some(instant)
+  require back.size >= 300 and is_request(home) and home.size == 4
+  require home[1] == "utc" and home[2] == name and home[3] == local.format()
+  require zones.get(name) is some(zone) and zone.to_local(instant) == some(local)
+
+  claim reply_to(zones, there) is some(reply)
+    and reply.bytes.starts_with(out[0] + " ok " + home[3] + " ")
+  claim reply_to(zones, back) is some(reply)
+    and reply.bytes.contains("\n" + line_text(instant, zones[name].setting_at(instant)))
+
+  calendar.a_written_time_reads_back(local)
+  instant_is_listed(home[0] + " ", zones[name].value, instant, local)
+}
+
+// So a forged sender can't set two servers answering each other forever.
+pub proof fn no_reply_is_answered(zones: Zones, other_zones: Zones, datagram: Str) {
+  claim if reply_to(zones, datagram) is some(reply) { reply_to(other_zones, reply) is none }
+
+  if reply_to(zones, datagram) is some(reply) {
+    words = datagram.words().list()
+    body = reply.bytes[words[0].size + 1..]
+    prove reply == words[0] + " " + body and begins_with_no_command(body)
+    second_word_begins(words[0], body)
+  }
 }
