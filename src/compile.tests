@@ -39,6 +39,15 @@ test "each line ends by its own clocks" {
     ]
 }
 
+test offset_name {
+  0      => "+00"
+  -1     => "-000001"
+  3599   => "+005959"
+  3600   => "+01"
+  -3900  => "-0105"
+  86_399 => "+235959"
+}
+
 test "a new abbreviation is a change, and a line that alters nothing isn't" {
   expect history("Zone Z 0 - A 1980\n0 - A 1990\n0 - B") == ["0 A", "1990-01-01T00:00:00Z 0 B"]
 }

@@ -5,7 +5,7 @@ test "a name can be cut short, unless that makes it ambiguous" {
 
 test "each form of day is read" {
   expect parse_day_rule("29", 2) == :fixed(29)
-  expect parse_day_rule("lastSu", 3) == :last(:sunday)
+  expect parse_day_rule(each("lastSu", "LASTSUN"), 3) == :last(:sunday)
   expect parse_day_rule("F>=23", 3) == :on_or_after(:friday, 23)
   expect parse_day_rule("Saturday<=30", 3) == :on_or_before(:saturday, 30)
   expect parse_day_rule(each("0", "31", "last", "lastS", "Sun>=31", "Sun>8", ">=8", "-1"), 4)
@@ -19,6 +19,7 @@ test "a time has a sign, up to three parts and a clock" {
   expect parse_time("2:45s") == (9900, :standard)
   expect parse_time(each("25u", "25:00g", "25Z")) == (90_000, :universal)
   expect parse_time("999:59:59") == (3_599_999, :wall)
+  expect parse_time("-999:59:59") == (-3_599_999, :wall)
   expect parse_time(each("", "s", "2x", "2:60", "2:", "1:2:3:4", "--2", "1000", "2:00.5", "é"))
     is none
 }
@@ -34,6 +35,7 @@ test "a saving is daylight time if it isn't zero, unless it says otherwise" {
 test "offsets and years are checked as they're read" {
   expect read_offset("-23:59:59") == -86_399
   expect read_offset("24") fails Problem { message: "'24' isn't an offset of under 24 hours" }
+  expect read_offset("-24") fails Problem { .. }
   expect read_year("9999") == 9999
   expect read_year(each("10000", "-1", "min")) fails Problem { .. }
 }

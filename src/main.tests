@@ -61,3 +61,14 @@ test "a missing or mistaken rules file stops the server before it listens" {
     }
   })
 }
+
+test "a server whose address is taken exits with 1, and leaves the first one running" {
+  with_server(() => {
+    expect run_command("--rules zones.txt --listen 127.0.0.1:8090") == CommandResult {
+      exit_code: 1,
+      stderr: "local-time: \"127.0.0.1:8090\": can't listen on port 8090: the address is already in use\n",
+    }
+
+    expect ask("display", "1 local UTC 0".pad_end(300)).starts_with("1 ok ")
+  })
+}

@@ -36,8 +36,10 @@ test "a rule holds for a range of years, for one, or from then on" {
 test "a mistake in a rule is reported with its line" {
   expect refusal(each("Rule R 1990 only - Jan 1 0 0", "Rule R 1990 only odd Jan 1 0 0 S"))
     == "1: expected Rule NAME FROM TO - IN ON AT SAVE LETTERS"
-  expect refusal("Rule 1 1990 only - Jan 1 0 0 S")
+  expect refusal("Rule {each("0", "1", "9", "+R", "-R")} 1990 only - Jan 1 0 0 S")
     == "1: a rule's name can't begin with a digit or a sign"
   expect refusal("Rule R 1990 1989 - Jan 1 0 0 S") == "1: this rule ends before it begins"
   expect refusal("Rule R 2000 2004 - Feb 29 0 0 S") == "1: 2001 has no February 29"
+  expect refusal("Rule R {each("2001 only", "2000 2001")} - Feb 29 0 0 S")
+    == "1: 2001 has no February 29"
 }
