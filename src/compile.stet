@@ -198,23 +198,23 @@ fn record(edit zone: Timeline, era: Era, take change: Change) {
   if not zone.add(change) { panic("changes are recorded in order") }
 }
 
-fn record_all(edit zone: Timeline, era: Era, changes: [Change]) {
+fn record_all(edit zone: Timeline, era: Era, take changes: List<Change>) {
   proved require timeline.is_in_order(changes)
   proved require every earlier in zone.changes {
     every change in changes { earlier.at < change.at }
   }
 
-  claim every each in zone.changes { (old zone.changes).has(each) or changes.has(each) }
+  claim every each in zone.changes { (old zone.changes).has(each) or (old changes).has(each) }
   claim if succeeds {
     every instant: Instant {
-      zone.setting_at(instant) == latest(changes, instant, (old zone).setting_at(instant))
+      zone.setting_at(instant) == latest(old changes, instant, (old zone).setting_at(instant))
     }
   }
 
   claim if fails mistake { mistake.line == era.line }
   claim never panics
 
-  for change in changes { record(edit zone, era, change) }
+  for change in take changes { record(edit zone, era, change) }
 }
 
 fn compile_zone(eras: [Era], rule_sets: RuleSets) -> Timeline {
@@ -247,11 +247,12 @@ fn compile_zone(eras: [Era], rule_sets: RuleSets) -> Timeline {
     }
 
     spec before = zone
+    spec whole = span
+    next_start = span.next_start()
     record(edit zone, era, Change { at: start.at, setting: span.first })
     record_all(edit zone, era, span.changes)
-    next_start = span.next_start()
-    proof joins_one_more(before, zone, spans, span, eras, rule_sets, start)
-    spec spans += [span]
+    proof joins_one_more(before, zone, spans, whole, eras, rule_sets, start)
+    spec spans += [whole]
   }
 
   proof joined_spans_are_as_written(zone, spans, eras, rule_sets)

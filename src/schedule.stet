@@ -46,7 +46,7 @@ pub fn Schedule.exists_in(self, year: Year) -> Bool {
   }
 }
 
-fn Schedule.day_in(self, year: Year) -> Int {
+inline fn Schedule.day_in(self, year: Year) -> Int {
   spec day_of_month = result - day_before_month(year, @month)
   spec length = time.days_in_month(year, @month)
   claim match @day {
@@ -69,7 +69,13 @@ fn Schedule.day_in(self, year: Year) -> Int {
 }
 
 // The Unix second, in a place with this standard offset and this much daylight saving until then.
-pub fn Schedule.instant_in(self, year: Year, standard: Offset, saving: Offset) -> UnixSecond {
+// Loading the world's rules calls it millions of times, so it's inline, and so is `day_in`.
+pub inline fn Schedule.instant_in(
+  self,
+  year: Year,
+  standard: Offset,
+  saving: Offset,
+) -> UnixSecond {
   // The schedule's own clock then reads its day and its time.
   spec reading = @day_in(year) * 86_400 + @at
   claim match @basis {
