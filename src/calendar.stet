@@ -64,3 +64,8 @@ pub proof fn a_written_time_reads_back(local: LocalTime) {
   prove time.Date.parse(text.bytes[..10]) == some(local.date())
   prove time.TimeOfDay.parse(text.bytes[11..]) == some(local.clock())
 }
+
+// So a claim about every Instant covers the years 0000 to 9999, and a day on each side.
+pub proof fn instants_cover_every_year(seconds: Int) {
+  claim (Instant.of(seconds) is not none) == (-62_167_305_600 <= seconds <= 253_402_387_199)
+}

@@ -99,7 +99,7 @@ fn answer(zones: Zones, command: Command, arguments: [Str]) -> Text fails Refusa
   claim if succeeds { result == expected }
   claim if fails refusal { expected == "error " + refusal.code + "\n" }
 
-  // With a tag of 16 bytes and a space, that's the 900 that a request of 300 bytes can be sent.
+  // With a tag of 16 bytes and a space, that makes 900, which a request of 300 bytes allows.
   claim if succeeds { result.size <= 883 }
 
   [name, _, ..] = arguments else fail :bad_request
@@ -155,7 +155,8 @@ pub proof fn a_round_trip_keeps_the_second(
   spec out = there.words().list()
   spec home = back.words().list()
 
-  require there.size >= 300 and is_request(out) and out.size == 4
+  require there.size >= 300 and is_request(out)
+  require out.size == 4 or (out.size == 5 and out[4].to_int() is some(count) and 0 <= count <= 20)
   require out[1] == "local" and out[2] == name and out[3].to_int() == some(instant)
   require back.size >= 300 and is_request(home) and home.size == 4
   require home[1] == "utc" and home[2] == name and home[3] == local.format()

@@ -11,7 +11,7 @@ proof fn line_is_listed(heading: [u8], zone: Timeline, instants: [Instant], inst
   line = line_text(instants[0], zone.setting_at(instants[0]))
   rest = instants[1..].flat_map(each => line_text(each, zone.setting_at(each)))
   prove instants.flat_map(each => line_text(each, zone.setting_at(each))) == line + rest
-  if instants[0] == instant {} else { line_is_listed(heading + line, zone, instants[1..], instant) }
+  if instants[0] != instant { line_is_listed(heading + line, zone, instants[1..], instant) }
 }
 
 proof fn instant_is_listed(prefix: [u8], zone: Timeline, instant: Instant, local: LocalTime) {
