@@ -22,6 +22,10 @@
 - There are no leap seconds, so 23:59:60 is a `bad-time`.
 - An instant is `out-of-range` if its local year isn't from 0000 to 9999. A number too large for 64
   bits is a `bad-time`. Changes are listed up to a day after the end of 9999, universal time.
+- So a listed change can itself be `out-of-range`, at either end of those years. To get the changes
+  after it, ask for more of them at once, or from a later instant that's in range.
+- If a zone's new line sets the clocks back, it begins with any of its rules whose time they had
+  already reached, as in `zic`. A rule that's due just as its line ends is ignored.
 - A local time that occurs three or more times is `repeated`, with all of its instants.
 - `dst` is what the file says. The tz database marks Ireland's winter as `dst`, with a negative saving.
 - Rules take effect in the order of their instants, even across a new year, and a rule is never

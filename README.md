@@ -45,8 +45,8 @@ three times its request's size, since a sender's address can be forged.
 | either | `TAG pad SIZE` | nothing. Ask again, padded to SIZE bytes |
 | | `TAG error CODE` | nothing |
 
-- TAG is 1 to 16 letters and digits of your choice. A datagram that doesn't begin with a tag and
-  `local` or `utc` gets no reply.
+- TAG is 1 to 16 letters and digits of your choice. A datagram that isn't UTF-8, or doesn't begin
+  with a tag and `local` or `utc`, gets no reply.
 - INSTANT is in Unix seconds. LOCAL is written as `2027-03-28T02:30:00`, in the years 0000 to 9999.
 - SETTING is the offset in seconds ahead of universal time, the abbreviation, and `std` or `dst`.
 - Each change or instant is a line of the form `INSTANT SETTING`. Every line ends with a line feed.
@@ -55,19 +55,38 @@ three times its request's size, since a sender's address can be forged.
 - CODE is `bad-request`, `unknown-zone`, `bad-time`, `bad-count` or `out-of-range`.
 
 ## What's proved, and what's tested
-At the start, each zone's rules become a list of changes. For any such list, it's proved that:
-- An instant's local time has the offset of the latest change at or before it.
-- Converting an instant to local time and back includes the original second, and a local time that's
-  written out reads back the same.
-- A local time gives exactly the instants at which it occurs, earliest first. It's reported as
-  skipped only if there are none, and with a change that jumps over it.
-- Upcoming changes are in order, and none is made up or left out before the last one that's listed.
-  Nothing changes before the first of them.
+Reading the file's text into `Rule`, `Zone` and `Link` lines is only tested. From those lines to the
+bytes that are handed to the socket, these are proved for every file that's accepted:
+- **The rules are followed.** Each rule takes effect once in each of its years, at the time that it
+  gives on its own clock, in order. At every instant, a zone has the offset and the daylight flag of
+  the line and the rule that are then in force, and a link has its target's. src/meaning.stet says
+  exactly how a zone's lines join.
+- **A local time** is the instant plus that offset.
+- **The round trip.** If you ask `utc` for the local time that `local` gave you, both padded to 300
+  bytes, the reply has a line for the instant that you began with.
+- **Repeated and skipped times.** A local time gives exactly the instants at which it occurs,
+  earliest first. It's reported as skipped only if there are none, and with a change that jumps over
+  it.
+- **Upcoming changes** are in order, and are exactly the seconds in which the setting becomes
+  another, up to the last that's listed. `end` means that there are no others, to a day after the
+  end of 9999.
+- **Every request gets its reply,** as src/wire.stet spells it out, errors included. A request of
+  300 bytes is never told to pad, and no reply is over 900 bytes.
+- **No floods.** A datagram gets at most one reply, sent to its sender and at most three times its
+  size. No reply would itself be answered, and working one out never panics.
 
-It's also proved that a rule such as "the last Sunday" picks that day, given the day that its month
-begins on, that working out a reply never panics, and that a datagram gets at most one reply, sent
-to its sender and at most three times its size.
+For any text at all, it's proved that compiling it ends without a panic, if memory lasts. Either
+every zone and link that was read is served, or the file is refused with the number of one of its
+lines.
 
-Reading the file and turning its rules into the list of changes are only tested: against a clock
-that ticks through generated rules, and against what `zic` compiled for every real zone. Reading a
-request's words and laying out its reply are only tested too, and so is that 300 bytes are enough.
+These are only tested:
+- Reading each line and field, how an abbreviation is put together from a format, and the day on
+  which a month begins, which is tested for every month.
+- Which files are refused, that good ones aren't, and that the line named is the one at fault. The
+  tests draw zones whose lines and rules collide, and damage a sample file word by word.
+- That a local time is written as the right date and time. It's proved to read back the same.
+- Receiving datagrams and passing them on, starting, stopping and the exit codes.
+
+The tests also compare the replies with two clocks that tick through drawn rules, one for years of
+rules and one for zones of several lines. test/real_zones.py compares them with what `zic` compiled
+for every real zone, and skips on a system with no tzdata.zi.
