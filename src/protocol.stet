@@ -115,6 +115,7 @@ fn answer(zones: Zones, command: Command, arguments: [Str]) -> Text fails Refusa
 // Returns none unless the datagram is text that begins with a tag and a command.
 pub fn reply_to(zones: Zones, datagram: [u8]) -> Text? {
   claim never panics
+  claim terminates
   claim if result is some(reply) { reply.size <= 3 * datagram.size and reply.size <= 900 }
 
   // Every request is answered, and nothing else is.
