@@ -102,6 +102,16 @@ test "a zone is on standard time until its first rule" {
     == ["-18000 EST", "1973-04-29T07:00:00Z -14400 EDT dst", "1973-10-28T06:00:00Z -18000 EST"]
 }
 
+// 13:00 standard time is 11:00 universal time here, so B comes first.
+test "until its first rule, a zone has the letters of the standard rule that's first on its clocks" {
+  expect history("""
+    Rule R 1970 only - Jan 1 12:00u 0 A
+    Rule R 1970 only - Jan 1 13:00s 0 B
+    Zone Z 2 R X%sT
+    """)
+    == ["7200 XBT", "1970-01-01T12:00:00Z 7200 XAT"]
+}
+
 test "a line that begins in summer has the saving from its first second" {
   expect history("{rules_of_1973}Zone Z -5 - EST 1973 Jul\n-5 US E%sT 1973 Aug\n-5 - EST")
     == ["-18000 EST", "1973-07-01T05:00:00Z -14400 EDT dst", "1973-08-01T04:00:00Z -18000 EST"]
