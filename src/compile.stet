@@ -78,14 +78,14 @@ fn span_through(
 
   claim if fails mistake { mistake.line == era.line }
 
-  var saving = Saving {}, letters: Text? = set.first_standard_rule()?.letters
+  var saving = Saving {}, letters: Text? = set.first_standard_rule(era.standard)?.letters
   var changes = List<Change>(), settings = Map<Size, Frozen<Setting>>()
   for i, firing in firings {
     spec included = i - changes.size
 
     invariant included >= 0 and is_split_at(included, changes, era, set, start, firings)
     invariant if included == 0 {
-      saving == Saving {} and letters == set.first_standard_rule()?.letters
+      saving == Saving {} and letters == set.first_standard_rule(era.standard)?.letters
     } else {
       saving == set.rules[firings[included - 1].rule].saving
         and letters == some(set.rules[firings[included - 1].rule].letters)

@@ -105,12 +105,28 @@ fn Line.past(self, reading: Reading, tick: Int, saved: Int) -> Int {
   }
 }
 
+// The letter with which a line's clock first goes onto standard time, even if the line has ended by
+// then. Rules may clash after that end, and then the clock obeys the most overdue, w before s and
+// u.
+fn World.first_letter(self, line: Line) -> Text {
+  var due: List<Rule> = @rules.sorted_by(rule => Int(rule.when.basis)), saved = 0
+  for tick in first_tick..=last_tick {
+    while due.find_min_by(rule => -line.past(rule.when, tick, saved)) is some(position)
+        and line.past(due[position].when, tick, saved) >= 0 {
+      rule = due.remove(position)
+      if rule.saved == 0 { return rule.letter }
+      saved = rule.saved
+    }
+  }
+
+  panic("every world has a rule for standard time")
+}
+
 // What a line's clock shows in each tick until the line ends, as if it had always been in force.
 fn World.run(self, line: Line) -> List<Face> fails Fault {
   var due: List<Rule> = if line.fixed_saving is none { @rules } else { [] }
   var saved = line.fixed_saving else 0, faces = List<Face>()
-  var letter: Text =
-    due.filter(rule => rule.saved == 0).min_by(rule => rule.when.ticks)?.letter else "A"
+  var letter: Text = if line.fixed_saving is none { @first_letter(line) } else { "A" }
   for tick in first_tick..=last_tick {
     if line.until is some(until) and line.past(until, tick, saved) == 0 { break }
     if due.find_where(rule => line.past(rule.when, tick, saved) == 0) is some(position) {

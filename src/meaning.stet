@@ -18,7 +18,7 @@ spec fn is_set_after(
   count: Int,
 ) -> Bool {
   firing = firings.get(count - 1)
-    else return is_set_to(setting, era, Saving {}, set.first_standard_rule()?.letters)
+    else return is_set_to(setting, era, Saving {}, set.first_standard_rule(era.standard)?.letters)
   set.rules.get(firing.rule) is some(rule) and is_set_to(setting, era, rule.saving, rule.letters)
 }
 

@@ -70,22 +70,6 @@ pub fn RuleSet.new(take rules: List<Rule>) -> RuleSet {
   RuleSet { rules, queues }
 }
 
-// The rule that returns to standard time first. Its letters also name the time before any rule.
-pub fn RuleSet.first_standard_rule(self) -> Rule? {
-  claim (result is not none) == @rules.any(rule => rule.saving == Saving {})
-  claim if result is some(first) {
-    @rules.has(first) and first.saving == Saving {} and every rule in @rules {
-      if rule.saving == Saving {} {
-        first.schedule.instant_in(first.from, 0, 0) <= rule.schedule.instant_in(rule.from, 0, 0)
-      }
-    }
-  }
-
-  @rules
-    .filter(rule => rule.saving == Saving {})
-    .min_by(rule => rule.schedule.instant_in(rule.from, 0, 0))
-}
-
 // A rule's position in its set, one of its years, and the Unix second when it then takes effect.
 pub data Firing { rule: Size, year: Year, at: UnixSecond }
 
@@ -240,4 +224,30 @@ pub fn RuleSet.firings(self, standard: Offset, until: Until?) -> List<Firing> fa
   }
 
   firings
+}
+
+// The rule that first puts a zone with this standard offset on standard time. Its letters also name
+// the time before any rule.
+pub fn RuleSet.first_standard_rule(self, standard: Offset) -> Rule? {
+  // As the rules take their turns, it comes after none but those that have a saving.
+  claim if result is some(first) {
+    first.saving == Saving {} and any firings: List<Firing> {
+      firings.size > 0
+        and is_each_in_turn(@rules, standard, firings)
+        and every i, firing in firings {
+          rule = @rules[firing.rule]
+          if i == firings.size - 1 { rule == first } else { rule.saving != Saving {} }
+        }
+    }
+  }
+
+  claim if result is none {
+    every each: Occurrence {
+      if applies(@rules, each.rule, each.year) { @rules[each.rule].saving != Saving {} }
+    }
+  }
+
+  @rules
+    .filter(rule => rule.saving == Saving {})
+    .min_by(rule => rule.schedule.instant_in(rule.from, 0, 0))
 }

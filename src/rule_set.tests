@@ -38,5 +38,5 @@ test "the first standard rule is the earliest, and not the first that's written"
   set = set_of(
     "Rule R 1990 max - Jan 1 0 0 A\nRule R 1970 only - Jan 1 0 1 B\nRule R 1980 only - Jan 1 0 0 C"
   )
-  expect set.first_standard_rule()?.letters == "C"
+  expect set.first_standard_rule(0)?.letters == "C"
 }
