@@ -24,6 +24,8 @@
   bits is a `bad-time`. Changes are listed up to a day after the end of 9999, universal time.
 - So a listed change can itself be `out-of-range`, at either end of those years. To get the changes
   after it, ask for more of them at once, or from a later instant that's in range.
+- Before its first rule, a line has no saving, and the letters of the first rule with none to take
+  effect on its clocks, even if the line has ended by then.
 - If a zone's new line sets the clocks back, it begins with any of its rules whose time they had
   already reached, as in `zic`. A rule that's due just as its line ends is ignored.
 - A local time that occurs three or more times is `repeated`, with all of its instants.

@@ -226,19 +226,23 @@ pub fn RuleSet.firings(self, standard: Offset, until: Until?) -> List<Firing> fa
   firings
 }
 
+// A record, so that a claim about any of them covers a list of any length.
+spec data Turns { firings: List<Firing> }
+
+// Whether these are the rules' first turns, and they all have a saving until the last, which is
+// `last`'s.
+spec fn Turns.lead_to(self, last: Rule, rules: [Rule], standard: Offset) -> Bool {
+  @firings.size > 0 and is_each_in_turn(rules, standard, @firings) and every i, firing in @firings {
+    rule = rules[firing.rule]
+    if i == @firings.size - 1 { rule == last } else { rule.saving != Saving {} }
+  }
+}
+
 // The rule that first puts a zone with this standard offset on standard time. Its letters also name
 // the time before any rule.
 pub fn RuleSet.first_standard_rule(self, standard: Offset) -> Rule? {
-  // As the rules take their turns, it comes after none but those that have a saving.
   claim if result is some(first) {
-    first.saving == Saving {} and any firings: List<Firing> {
-      firings.size > 0
-        and is_each_in_turn(@rules, standard, firings)
-        and every i, firing in firings {
-          rule = @rules[firing.rule]
-          if i == firings.size - 1 { rule == first } else { rule.saving != Saving {} }
-        }
-    }
+    first.saving == Saving {} and any turns: Turns { turns.lead_to(first, @rules, standard) }
   }
 
   claim if result is none {
@@ -247,7 +251,37 @@ pub fn RuleSet.first_standard_rule(self, standard: Offset) -> Rule? {
     }
   }
 
-  @rules
-    .filter(rule => rule.saving == Saving {})
-    .min_by(rule => rule.schedule.instant_in(rule.from, 0, 0))
+  claim never panics
+  claim terminates
+
+  spec var firings = List<Firing>()
+  var done: List<Size> = @queues.map(_ => 0), saving: Offset = 0
+  while @next_firing(done, standard, saving) is some(firing) {
+    invariant @has_done(done, firings)
+    invariant saving == saving_after(@rules, firings, firings.size)
+    invariant is_each_in_turn(@rules, standard, firings)
+    invariant every each in firings { @rules[each.rule].saving != Saving {} }
+    decreases (@queues[0].size - done[0])
+      + (@queues[1].size - done[1])
+      + (@queues[2].size - done[2])
+
+    proof nothing_is_due_sooner(self, done, firings, standard, firing.at)
+    spec earlier = firings
+    spec firings += [firing]
+    prove every i in 0..=earlier.size {
+      saving_after(@rules, firings, i) == saving_after(@rules, earlier, i)
+    }
+
+    prove is_each_in_turn(@rules, standard, firings)
+    rule = @rules[firing.rule]
+    if rule.saving == Saving {} {
+      prove Turns { firings }.lead_to(rule, @rules, standard)
+      return rule
+    }
+
+    done[Int(rule.schedule.basis)] += 1
+    saving = rule.saving.seconds
+  }
+
+  none
 }

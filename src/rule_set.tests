@@ -40,3 +40,9 @@ test "the first standard rule is the earliest, and not the first that's written"
   )
   expect set.first_standard_rule(0)?.letters == "C"
 }
+
+test "which standard rule is first depends on the saving before it" {
+  rules = "Rule R 1970 only - Oct 1 1:30s 0 A\nRule R 1970 only - Oct 1 2:00 0 B"
+  expect set_of(rules).first_standard_rule(0)?.letters == "A"
+  expect set_of("{rules}\nRule R 1970 only - Apr 1 0 1 D").first_standard_rule(0)?.letters == "B"
+}
