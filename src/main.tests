@@ -62,6 +62,31 @@ test "a missing or mistaken rules file stops the server before it listens" {
   })
 }
 
+// What the server says as it refuses to start with this file. Its address is taken, so that it
+// exits even if it accepts the file.
+fn refusal_of(rules: [u8]) -> Text {
+  files: [(Str, [u8]); 2] = [("zones.txt", "Zone UTC 0 - UTC\n"), ("bad.txt", rules)]
+  var said = ""
+  scenarios.run(main, settings: arguments, files: files, () => {
+    run = run_command("--rules bad.txt --listen 127.0.0.1:8090")
+    said = if run.exit_code == 2 { run.stderr } else { "accepted" }
+  })
+
+  said
+}
+
+// The whole line goes on with an UNTIL of 1891.
+test "a rules file that was cut off in a line is refused" {
+  expect refusal_of("Zone UTC 0 - UTC\nZone Europe/Paris 0:9:21 - LMT")
+    == "local-time: bad.txt:2: this line has no line feed, so the file may be cut off\n"
+}
+
+// A crash can leave a block of a file like that.
+test "a rules file in which zeros have replaced some lines is refused" {
+  expect refusal_of("Zone UTC 0 - UTC\n# Fra{"\0".repeat(40)}\nLink UTC Zulu\n")
+    == "local-time: bad.txt:2: this line has a zero byte\n"
+}
+
 test "a server whose address is taken exits with 1, and leaves the first one running" {
   with_server(() => {
     expect run_command("--rules zones.txt --listen 127.0.0.1:8090") == CommandResult {
