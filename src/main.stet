@@ -15,6 +15,11 @@ import ./protocol
 // Nothing else is ever sent.
 claim never uses Udp except [Udp.listen, Udp.receive, handle_datagram]
 
+// Rules only come from a text file as `man zic` defines one: whole lines, with no zero bytes.
+claim before compile.compile(text) {
+  (text.size == 0 or text[text.size - 1] == '\n') and not text.bytes.has(0)
+}
+
 data Options is cli.Cli {
   rules: cli.File,      // the zone rules, in the source format of the tz database
   listen: net.Address,  // where callers send their requests
