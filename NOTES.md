@@ -7,6 +7,9 @@
   seconds, which a small controller can write and read without a library.
 - Is a new abbreviation or daylight flag a "change", if the offset stays the same? We say yes, since
   a display shows them.
+- A rules file that's cut off exactly between two lines can look whole, and is then served without
+  the rest. Should the server insist on an end mark or a checksum? Published files have neither, so
+  it doesn't.
 
 ## Rules that must always hold
 1. The local time and offset that I'm given are the ones that the supplied rules say.
@@ -33,6 +36,7 @@
 - Rules take effect in the order of their instants, even across a new year, and a rule is never
   merged with another rule. `zic` differs on both, though not for any real zone.
 - A rules file is refused if it has:
+  - a zero byte, or a last line with no line feed, as in `zic`
   - two rules of a zone for one instant, or a rule or an UNTIL for a time that a rule has just skipped
   - a name that's defined twice, a missing rule set or zone, a circle of links, or no zone at all
   - a year outside 0 to 9999, an offset or saving of 24 hours, or a time of 1000 hours

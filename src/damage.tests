@@ -1,5 +1,6 @@
 // Feeds `compile` damaged and drawn files. Each has to be served whole, or refused with a line.
 import ./compile
+import ./source
 
 // It has every kind of line and of field.
 const sample = """
@@ -83,6 +84,21 @@ test "a word too many is refused with its own line" {
 
 test "a file that's cut off anywhere is served whole or refused" {
   for size in 0..=sample.size { expect_whole_or_refused(sample[..size]) }
+}
+
+// As in tzdata.zi, the sample's rules come before its zones.
+test "a file that's cut off anywhere and taken as intact serves no zone wrongly" {
+  file = "{sample}\n"
+  whole = compile.compile(file)
+  var served = 0
+  for size in 0..=file.size {
+    source.check_intact(file[..size]) catch _ { continue }
+    zones = compile.compile(file[..size]) catch _ { continue }
+    expect zones.all((name, zone) => whole.get(name)?.changes == zone.changes)
+    served += 1
+  }
+
+  expect served == 4  // It was cut just after a zone or a link.
 }
 
 // Words that are right in some field, most of them at the edge of what it allows.

@@ -202,6 +202,21 @@ pub fn Source.follow(self, link: Link) -> Text fails Mistake {
   fail Mistake { line: link.line, message: "this link leads in a circle" }
 }
 
+fn mistake_at(file: [u8], position: Size, message: Str) -> Mistake {
+  Mistake { line: 1 + file[..position].count(byte => byte == '\n'), message }
+}
+
+// Refuses a file that shows signs of a failed copy or a crash. What's left of it might still parse.
+pub fn check_intact(file: [u8]) fails Mistake {
+  claim succeeds == ((file.size == 0 or file[file.size - 1] == '\n') and not file.has(0))
+  claim never panics
+
+  if file.find(0) is some(position) { fail mistake_at(file, position, "this line has a zero byte") }
+  if file.last() is some(last) and last != '\n' {
+    fail mistake_at(file, file.size, "this line has no line feed, so the file may be cut off")
+  }
+}
+
 pub fn parse(text: Str) -> Source fails Mistake {
   spec last_line = max(text.lines().size, 1)
   claim if succeeds { result.is_whole_but(none) and result.is_within(last_line) }
