@@ -178,3 +178,8 @@ test "a link that leads nowhere or takes a name is refused" {
   expect refusal("Link A B\nZone B 0 - X") == "2: B is already defined"
   expect refusal("Zone A 0 - X\nLink A") == "2: expected Link TARGET NAME"
 }
+
+test "a chain of links that leads nowhere is refused at the link that's wrong" {
+  expect refusal("Link B C\nLink Typo B\nZone A 0 - X") == "2: no zone is named Typo"
+  expect refusal("Link B C\nLink B B\nZone A 0 - X") == "2: this link leads in a circle"
+}

@@ -87,6 +87,11 @@ test "a rules file in which zeros have replaced some lines is refused" {
     == "local-time: bad.txt:2: this line has a zero byte\n"
 }
 
+test "a rules file that isn't UTF-8 is refused with its line" {
+  expect refusal_of(concat(["Zone UTC 0 - UTC # é\n# Z", [u8(0xfc)], "rich\nLink UTC Zulu\n"]))
+    == "local-time: bad.txt:2: this line isn't UTF-8\n"
+}
+
 test "a server whose address is taken exits with 1, and leaves the first one running" {
   with_server(() => {
     expect run_command("--rules zones.txt --listen 127.0.0.1:8090") == CommandResult {

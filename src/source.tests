@@ -22,6 +22,11 @@ test "a mistake in a zone is reported with its line" {
   expect refusal("Zone {"a".repeat(256)} 0 - X") == "1: a zone's name can have 255 bytes"
 }
 
+test "a zone that isn't finished is refused at its own last line" {
+  expect refusal("Zone A 0 - X 1990\n0 - Y 2000\n\n# The end\n")
+    == "2: A needs a last line with no UNTIL"
+}
+
 test "a rule holds for a range of years, for one, or from then on" {
   rules = parse("""
     Rule R 1981 1995 - Sep lastSun 1:00u 0 -
