@@ -36,6 +36,7 @@ fn expect_whole_or_refused(text: Str) {
   lines = text.lines().map(line => line.cut('#').0.words().list())
   zones = compile.compile(text) catch e {
     expect 1 <= e.line <= max(lines.size, 1) and not e.message.is_empty()
+    expect e.message == "the file has no zones" or not lines[e.line - 1].is_empty()
     return
   }
 
@@ -84,6 +85,30 @@ test "a word too many is refused with its own line" {
 
 test "a file that's cut off anywhere is served whole or refused" {
   for size in 0..=sample.size { expect_whole_or_refused(sample[..size]) }
+}
+
+// Line i + 1 defines the link Li. L4 is a zone, and L5 is missing.
+test "any four links are served, or refused at one that has no target or is part of a circle" {
+  for choice in 0..6.pow(4) {
+    targets = List.filled_by(4, i => choice / 6.pow(i) % 6)
+    var text = "", faulty = List<Int>()
+    for link, target in targets {
+      text.add("Link L{target} L{link}\n")
+      var reached = target
+      for _ in 0..4 {
+        if reached < 4 and reached != link { reached = targets[reached] }
+      }
+
+      if target == 5 or reached == link { faulty.push(link + 1) }
+    }
+
+    is_right = match refused_line("{text}Zone L4 0 - X") {
+      some(line) => faulty.has(line)
+      none => faulty.is_empty()
+    }
+
+    expect (text, is_right) == (text, true)
+  }
 }
 
 // As in tzdata.zi, the sample's rules come before its zones.

@@ -92,6 +92,16 @@ test "a rules file that isn't UTF-8 is refused with its line" {
     == "local-time: bad.txt:2: this line isn't UTF-8\n"
 }
 
+test "a byte that can't be in the text is refused with its line, wherever it is" {
+  lines = ["Z A 0 - X\n", "\n", "#é\r\n", "L A B\n"]
+  row = each(0..lines.size)
+  var file = concat([lines[..row].join("")])
+  position = file.size + each(0..lines[row].size)
+  file.extend(lines[row..].join(""))
+  file[position] = each(u8(0), 0xe9, 0xff)
+  expect refusal_of(file).starts_with("local-time: bad.txt:{row + 1}: ")
+}
+
 test "a server whose address is taken exits with 1, and leaves the first one running" {
   with_server(() => {
     expect run_command("--rules zones.txt --listen 127.0.0.1:8090") == CommandResult {
