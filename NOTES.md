@@ -37,6 +37,7 @@
   merged with another rule. `zic` differs on both, though not for any real zone.
 - A rules file is refused if it has:
   - a zero byte, or a last line with no line feed, as in `zic`
+  - a byte that isn't UTF-8, even in a comment
   - two rules of a zone for one instant, or a rule or an UNTIL for a time that a rule has just skipped
   - a name that's defined twice, a missing rule set or zone, a circle of links, or no zone at all
   - a year outside 0 to 9999, an offset or saving of 24 hours, or a time of 1000 hours

@@ -117,8 +117,7 @@ test "a file that's cut off anywhere and taken as intact serves no zone wrongly"
   whole = compile.compile(file)
   var served = 0
   for size in 0..=file.size {
-    source.check_intact(file[..size]) catch _ { continue }
-    zones = compile.compile(file[..size]) catch _ { continue }
+    zones = compile.compile(source.intact_text(file[..size])) catch _ { continue }
     expect zones.all((name, zone) => whole.get(name)?.changes == zone.changes)
     served += 1
   }

@@ -66,16 +66,11 @@ fn serve(socket: net.Socket, zones: Zones) -> Bool {
   tasks.is_canceled()
 }
 
-fn load(text: Str) -> Zones fails source.Mistake {
-  source.check_intact(text)
-  compile.compile(text)
-}
-
 // The exit code is 2 for a bad option or rules file, and 1 for any other failure.
 fn main() -> u8 {
   Options { rules, listen } = cli.read<Options>("local-time") catch e { return cli.report(e) }
-  text = io.read_text(rules.path()) catch e { return io.report(2, "local-time: {e}") }
-  zones = load(text) catch e {
+  file = io.read(rules.path()) catch e { return io.report(2, "local-time: {e}") }
+  zones = compile.compile(source.intact_text(file)) catch e {
     return io.report(2, "local-time: {rules}:{e.line}: {system.unquoted_line(e.message)}")
   }
 

@@ -184,22 +184,26 @@ pub proof fn more_steps_lead_to_the_same_zone(source: Source, name: Text, steps:
   }
 }
 
-// The name of the zone that a link leads to.
+// The name of the zone that a link leads to. If there's none, a later link may be the one at fault.
 pub fn Source.follow(self, link: Link) -> Text fails Mistake {
   claim if succeeds { @destination(link.target, @links.size) == some(result) }
-  claim if fails mistake { mistake.line == link.line }
-
-  var name = link.target
-  for step in 0..@links.size {
-    invariant @destination(name, @links.size - step) == @destination(link.target, @links.size)
-
-    if @zones.has(name) { return name }
-    next = @links.get(name)
-      else fail Mistake { line: link.line, message: "no zone is named {name}" }
-    name = next.target
+  claim if fails mistake {
+    mistake.line == link.line or any _, later in @links { later.line == mistake.line }
   }
 
-  fail Mistake { line: link.line, message: "this link leads in a circle" }
+  var name = link.target, line = link.line
+  for step in 0..@links.size {
+    invariant @destination(name, @links.size - step) == @destination(link.target, @links.size)
+    invariant line == link.line or any _, later in @links { later.line == line }
+
+    if @zones.has(name) { return name }
+    next = @links.get(name) else fail Mistake { line, message: "no zone is named {name}" }
+    name = next.target
+    line = next.line
+  }
+
+  // After that many steps, the latest link is in the circle itself.
+  fail Mistake { line, message: "this link leads in a circle" }
 }
 
 fn mistake_at(file: [u8], position: Size, message: Str) -> Mistake {
@@ -207,14 +211,24 @@ fn mistake_at(file: [u8], position: Size, message: Str) -> Mistake {
 }
 
 // Refuses a file that shows signs of a failed copy or a crash. What's left of it might still parse.
-pub fn check_intact(file: [u8]) fails Mistake {
-  claim succeeds == ((file.size == 0 or file[file.size - 1] == '\n') and not file.has(0))
+pub fn intact_text(file: [u8]) -> Str fails Mistake {
+  claim succeeds
+    == ((file.size == 0 or file[file.size - 1] == '\n')
+      and not file.has(0)
+      and file.utf8() is not none)
+  claim if succeeds { result.bytes == file }
   claim never panics
 
   if file.find(0) is some(position) { fail mistake_at(file, position, "this line has a zero byte") }
   if file.last() is some(last) and last != '\n' {
     fail mistake_at(file, file.size, "this line has no line feed, so the file may be cut off")
   }
+
+  if file.find_invalid_utf8() is some(position) {
+    fail mistake_at(file, position, "this line isn't UTF-8")
+  }
+
+  file.utf8() else panic("it has no invalid byte")
 }
 
 pub fn parse(text: Str) -> Source fails Mistake {
@@ -225,8 +239,7 @@ pub fn parse(text: Str) -> Source fails Mistake {
   claim terminates
 
   var source = Source {}, open_zone: Text? = none
-  lines = text.lines()
-  for index, content in lines {
+  for index, content in text.lines() {
     words = content.cut('#').0.words().list()
     if words.is_empty() { continue }
     line = index + 1
@@ -236,7 +249,11 @@ pub fn parse(text: Str) -> Source fails Mistake {
   }
 
   if open_zone is some(name) {
-    fail Mistake { line: lines.size, message: "{name} needs a last line with no UNTIL" }
+    eras = source.zones[name]
+    fail Mistake {
+      line: eras[eras.size - 1].line,
+      message: "{name} needs a last line with no UNTIL",
+    }
   }
 
   if source.zones.is_empty() { fail Mistake { line: 1, message: "the file has no zones" } }
