@@ -4,6 +4,14 @@ test "a zone continues for as long as its lines end, past comments and blank lin
   expect source.zones["A"].map(era => (era.line, era.standard)) == [(2, 20_476), (4, 19_800)]
 }
 
+// These are the ones that `man zic` lists, apart from the line feed.
+test "each kind of white space separates fields, and is ignored around them" {
+  space = each(" ", "\t", "\r", "\u{b}", "\u{c}")
+  expect parse("Zone A 0 - X\nLink A B{space}\n").links.keys() == ["B"]
+  text = " Zone A 0 - X \n \nLink A B\n"
+  expect parse(text.replace(" ", space)) == parse(text)
+}
+
 fn refusal(text: Str) -> Text {
   _ = parse(text) catch e { return "{e.line}: {e.message}" }
   "accepted"
