@@ -33,7 +33,8 @@ fn refused_line(text: Str) -> Int? {
 }
 
 fn expect_whole_or_refused(text: Str) {
-  lines = text.lines().map(line => line.cut('#').0.words().list())
+  spaced = text.replace("\u{b}", " ")
+  lines = spaced.lines().map(line => line.cut('#').0.words().list())
   zones = compile.compile(text) catch e {
     expect 1 <= e.line <= max(lines.size, 1) and not e.message.is_empty()
     expect e.message == "the file has no zones" or not lines[e.line - 1].is_empty()

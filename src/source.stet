@@ -7,6 +7,9 @@ import ./schedule { Schedule, Year, final_year }
 // A longer name might not fit in a request.
 const max_name_size = 255
 
+// As in `man zic`. Str.words wouldn't split at a vertical tab.
+const white_space = ascii_set(" \t\r\u{b}\u{c}")
+
 // Why a file is refused. Lines are numbered from 1.
 pub data Mistake { line: Int, message: Text }
 
@@ -240,7 +243,7 @@ pub fn parse(text: Str) -> Source fails Mistake {
 
   var source = Source {}, open_zone: Text? = none
   for index, content in text.lines() {
-    words = content.cut('#').0.words().list()
+    words = content.cut('#').0.split_in(white_space).filter(word => not word.is_empty())
     if words.is_empty() { continue }
     line = index + 1
     open_zone = source.add_line(line, words, open_zone) catch Problem(e) {
