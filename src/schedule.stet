@@ -31,8 +31,18 @@ fn day_before_month(year: Year, month: Month) -> Int {
   first.day_number() - 1 + year / 400 * days_in_400_years
 }
 
-// Day 4, which is 1970-01-05, was a Monday.
-spec fn falls_on(day: Int, weekday: Weekday) -> Bool { (day - 4 - Int(weekday)).floor_mod(7) == 0 }
+// Day 0 was a Thursday. This names each weekday, so that it doesn't depend on Weekday's order.
+spec fn falls_on(day: Int, weekday: Weekday) -> Bool {
+  day.floor_mod(7) == match weekday {
+    :thursday => 0
+    :friday => 1
+    :saturday => 2
+    :sunday => 3
+    :monday => 4
+    :tuesday => 5
+    :wednesday => 6
+  }
+}
 
 fn weekday_from(earliest: Int, weekday: Weekday) -> Int {
   earliest + (Int(weekday) - 3 - earliest).floor_mod(7)
