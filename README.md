@@ -61,7 +61,8 @@ bytes that are handed to the socket, these are proved for every file that's acce
   gives on its own clock, in order. At every instant, a zone has the offset and the daylight flag of
   the line and the rule that are then in force, and a link has its target's. src/meaning.stet says
   exactly how a zone's lines join.
-- **A local time** is the instant plus that offset.
+- **A local time** is the instant plus that offset, written as the right date and time. A LOCAL in a
+  request is read if, and only if, it's written just that way.
 - **The round trip.** If you ask `utc` for the local time that `local` gave you, both padded to 300
   bytes, the reply has a line for the instant that you began with.
 - **Repeated and skipped times.** A local time gives exactly the instants at which it occurs,
@@ -84,7 +85,6 @@ These are only tested:
   which a month begins, which is tested for every month.
 - Which files are refused, that good ones aren't, and that the line named is the one at fault. The
   tests draw zones whose lines and rules collide, and damage a sample file word by word.
-- That a local time is written as the right date and time. It's proved to read back the same.
 - Receiving datagrams and passing them on, starting, stopping and the exit codes.
 
 The tests also compare the replies with two clocks that tick through drawn rules, one for years of

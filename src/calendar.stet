@@ -38,20 +38,56 @@ fn LocalTime.clock(self) -> time.TimeOfDay {
   time.TimeOfDay { hour: second / 3600, minute: second / 60 % 60, second: second % 60, ms: 0 }
 }
 
+// The date and the time of day that a clock shows.
+spec fn written(local: LocalTime) -> [u8] {
+  time.date_text(time.date_of_epoch_day(local.seconds.floor_div(86_400)))
+    + "T"
+    + clock_text(local.seconds.floor_mod(86_400))
+}
+
+spec fn clock_text(second: Int) -> [u8] {
+  zero_padded(second / 3600, 2)
+    + ":"
+    + zero_padded(second % 3600 / 60, 2)
+    + ":"
+    + zero_padded(second % 60, 2)
+}
+
 // Writes the time as 2027-03-28T02:30:00.
 pub fn LocalTime.format(self) -> Text {
   claim result.size == 19
+  claim result == written(self)
 
   "{@date()}T{@clock()}"
 }
 
 // Reads exactly what `format` writes.
 pub fn LocalTime.parse(text: Str) -> LocalTime? {
+  claim if result is some(local) { text.bytes == written(local) }
+
   if text.size != 19 or text[10] != 'T' { return none }
   date = try time.Date.parse(text.bytes[..10])
   clock = try time.TimeOfDay.parse(text.bytes[11..])
   second = clock.hour * 3600 + clock.minute * 60 + clock.second
+  proof a_clock_has_one_spelling(text.bytes[11..], clock)
+  proof time.epoch_day_round_trip(date)
+  prove text.bytes == time.date_text(date) + "T" + clock_text(second)
   LocalTime { seconds: date.day_number() * seconds_per_day + second }
+}
+
+proof fn two_digits(tens: u8, ones: u8, number: Int) {
+  require tens.is_digit() and ones.is_digit() and number == 10 * (tens - '0') + (ones - '0')
+  claim zero_padded(number, 2) == [tens, ones]
+}
+
+proof fn a_clock_has_one_spelling(text: [u8], clock: time.TimeOfDay) {
+  require text.size == 8 and time.TimeOfDay.parse(text) == some(clock)
+  claim text == clock_text(clock.hour * 3600 + clock.minute * 60 + clock.second)
+
+  two_digits(text[0], text[1], clock.hour)
+  two_digits(text[3], text[4], clock.minute)
+  two_digits(text[6], text[7], clock.second)
+  prove text == [text[0], text[1]] + ":" + [text[3], text[4]] + ":" + [text[6], text[7]]
 }
 
 pub proof fn a_written_time_reads_back(local: LocalTime) {

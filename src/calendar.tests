@@ -37,3 +37,13 @@ test "only a real date and time, in the one form, is read" {
     )
   ) is none
 }
+
+test "a time with any one character changed is refused, or read as what it then says" {
+  good = "2027-03-28T02:30:00"
+  for position in 0..good.size {
+    for byte in u8(0)..128 {
+      text = "{good[..position]}{Char(byte)}{good[position + 1..]}"
+      if LocalTime.parse(text) is some(local) { expect local.format() == text }
+    }
+  }
+}
