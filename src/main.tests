@@ -47,6 +47,15 @@ test "SIGTERM stops the server cleanly" {
   })
 }
 
+test "a server whose socket fails exits with 1, and says so" {
+  files: [(Str, [u8]); 1] = [("zones.txt", "Zone UTC 0 - UTC\n")]
+  scenarios.run(main, autostart: false, files: files, () => {
+    Udp.receive.answer_next(each(:closed, :malformed))
+    run = run_command("--rules zones.txt --listen 127.0.0.1:8090")
+    expect (run.exit_code, run.stderr) == (1, "local-time: the socket failed\n")
+  })
+}
+
 test "a missing or mistaken rules file stops the server before it listens" {
   files: [(Str, [u8]); 1] = [("bad.txt", "Zone A 0 - UTC\nZone B 1:60 - X\n")]
   scenarios.run(main, autostart: false, files: files, () => {
