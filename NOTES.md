@@ -7,6 +7,9 @@
   seconds, which a small controller can write and read without a library.
 - Is a new abbreviation or daylight flag a "change", if the offset stays the same? We say yes, since
   a display shows them.
+- Within two days of either end of the years 0000 to 9999, a listed change can itself be
+  `out-of-range`, so asking from it fails. No real zone has one. Should `local` answer there? It would
+  need a longer year or no LOCAL, which callers would have to expect, so it doesn't.
 - A rules file that's cut off exactly between two lines can look whole, and is then served without
   the rest. Should the server insist on an end mark or a checksum? Published files have neither, so
   it doesn't.
@@ -25,8 +28,6 @@
 - There are no leap seconds, so 23:59:60 is a `bad-time`.
 - An instant is `out-of-range` if its local year isn't from 0000 to 9999. A number too large for 64
   bits is a `bad-time`. Changes are listed up to a day after the end of 9999, universal time.
-- So a listed change can itself be `out-of-range`, at either end of those years. To get the changes
-  after it, ask for more of them at once, or from a later instant that's in range.
 - Before its first rule, a line has no saving, and the letters of the first rule with none to take
   effect on its clocks, even if the line has ended by then.
 - If a zone's new line sets the clocks back, it begins with any of its rules whose time they had

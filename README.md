@@ -51,7 +51,8 @@ three times its request's size, since a sender's address can be forged.
 - SETTING is the offset in seconds ahead of universal time, the abbreviation, and `std` or `dst`.
 - Each change or instant is a line of the form `INSTANT SETTING`. Every line ends with a line feed.
 - COUNT is from 0 to 20, and is 2 if it's left out. After `more`, ask from the last change's instant
-  to get the ones that follow.
+  to get the ones that follow. If that's `out-of-range`, at the very ends of those years, ask for 20
+  from the latest instant before it that isn't.
 - CODE is `bad-request`, `unknown-zone`, `bad-time`, `bad-count` or `out-of-range`.
 
 ## What's proved, and what's tested

@@ -59,6 +59,20 @@ test "a zone west of Greenwich is told of a change on the last evening of 9999" 
     == "1 skipped 3600\n253402329600 -32400 B std\n"
 }
 
+// NOTES.md asks the owner whether these should be in range.
+test "a listed change can be outside the years, and those after it can still be had" {
+  late = "Zone Z 0 - A 9999 Dec 31 25\n1 - B 9999 Dec 31 30\n0 - C"
+  expect ask_about(late, "1 local Z 0 1")?.lines()[1..] == ["253402304400 3600 B std", "more"]
+  expect ask_about(late, "1 local Z 253402304400") == "1 error out-of-range\n"
+  expect ask_about(late, "1 local Z 0 20")?.ends_with("\n253402318800 0 C std\nend\n") == true
+
+  early = "Zone Z 0 - A 0 Jan 1 0:30\n-1 - B 1970\n0 - C"
+  expect ask_about(early, "1 local Z -62167219200 1")?.lines()[1..]
+    == ["-62167217400 -3600 B std", "more"]
+  expect ask_about(early, "1 local Z -62167217400") == "1 error out-of-range\n"
+  expect ask_about(early, "1 local Z -62167219200 20")?.ends_with("\n3600 0 C std\nend\n") == true
+}
+
 // This is what Samoa did.
 test "a whole day can be skipped" {
   rules = "Zone Z -11 1 %z 2011 Dec 29 24:00\n13 1 %z"
