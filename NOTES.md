@@ -13,6 +13,10 @@
 - A rules file that's cut off exactly between two lines can look whole, and is then served without
   the rest. Should the server insist on an end mark or a checksum? Published files have neither, so
   it doesn't.
+- Should a mistake that affects no answer stop the server? We only check what a zone comes to use, so
+  `EST/%s` passes in a zone with no daylight time, though `zic` refuses it.
+- What if a zone's standard rules all have a saving, such as `1:00s`? Before its first rule we give
+  it none, and so refuse a `%s`. `zic` starts it with that saving. No real zone has this.
 
 ## Rules that must always hold
 1. The local time and offset that I'm given are the ones that the supplied rules say.
@@ -35,13 +39,14 @@
 - A local time that occurs three or more times is `repeated`, with all of its instants.
 - `dst` is what the file says. The tz database marks Ireland's winter as `dst`, with a negative saving.
 - Rules take effect in the order of their instants, even across a new year, and a rule is never
-  merged with another rule. `zic` differs on both, though not for any real zone.
+  merged with another rule, or with a later end of its line. `zic` differs on both, though not for
+  any real zone.
 - A rules file is refused if it has:
   - a zero byte, or a last line with no line feed, as in `zic`
   - a byte that isn't UTF-8, even in a comment
   - two rules of a zone for one instant, or a rule or an UNTIL for a time that a rule has just skipped
   - a name that's defined twice, a missing rule set or zone, a circle of links, or no zone at all
   - a year outside 0 to 9999, an offset or saving of 24 hours, or a time of 1000 hours
-  - a zone name over 255 bytes, an abbreviation that isn't 1 to 16 letters, digits and signs, or over
-    20 changes of one zone in two days. These keep each request and reply in one datagram.
+  - a zone name over 255 bytes, an abbreviation in use that isn't 1 to 16 letters, digits and signs,
+    or over 20 changes of one zone in two days. These keep each request and reply in one datagram.
   - quoted fields, fractions of a second, the year `minimum` or Leap lines. tzdata.zi has none.

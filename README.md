@@ -23,13 +23,15 @@ Then, in bash:
     3 skipped 3600
     1806195600 7200 CEST dst
 
-SIGTERM stops the server. It exits with 2 for a bad option or rules file, and 1 if it can't listen.
+SIGTERM stops the server. It exits with 2 for a bad option or rules file, and 1 if it can't listen or
+its socket fails.
 
 ## The rules file
 It has the `Rule`, `Zone` and `Link` lines of the IANA time zone database, as `man zic` describes
 them. zones.txt is a small sample. For the whole world, pass the tzdata.zi in your system's zoneinfo
 folder, which takes about 0.2 s and 45 MB. The file is read once, so restart the server when it
-changes. A mistake in it is reported with its line, and the server doesn't start.
+changes. It has to be UTF-8, and end with a line feed. A mistake in it is reported with its line, and
+the server doesn't start.
 
 ## The protocol
 A request is one datagram of up to 1200 bytes, with spaces between its words. If no reply comes, ask
@@ -79,7 +81,7 @@ bytes that are handed to the socket, these are proved for every file that's acce
 
 For any text at all, it's proved that compiling it ends without a panic, if memory lasts. Either
 every zone and link that was read is served, or the file is refused with the number of one of its
-lines.
+lines. A file that ends partway through a line, or has a zero byte, is never compiled.
 
 These are only tested:
 - Reading each line and field, how an abbreviation is put together from a format, and the day on
