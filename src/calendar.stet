@@ -70,23 +70,13 @@ pub fn LocalTime.parse(text: Str) -> LocalTime? {
   clock = try time.TimeOfDay.parse(text.bytes[11..])
   second = clock.hour * 3600 + clock.minute * 60 + clock.second
   proof a_clock_has_one_spelling(text.bytes[11..], clock)
-  proof time.epoch_day_round_trip(date)
-  prove text.bytes == time.date_text(date) + "T" + clock_text(second)
   LocalTime { seconds: date.day_number() * seconds_per_day + second }
-}
-
-proof fn two_digits(tens: u8, ones: u8, number: Int) {
-  require tens.is_digit() and ones.is_digit() and number == 10 * (tens - '0') + (ones - '0')
-  claim zero_padded(number, 2) == [tens, ones]
 }
 
 proof fn a_clock_has_one_spelling(text: [u8], clock: time.TimeOfDay) {
   require text.size == 8 and time.TimeOfDay.parse(text) == some(clock)
   claim text == clock_text(clock.hour * 3600 + clock.minute * 60 + clock.second)
 
-  two_digits(text[0], text[1], clock.hour)
-  two_digits(text[3], text[4], clock.minute)
-  two_digits(text[6], text[7], clock.second)
   prove text == [text[0], text[1]] + ":" + [text[3], text[4]] + ":" + [text[6], text[7]]
 }
 

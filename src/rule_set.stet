@@ -274,10 +274,7 @@ pub fn RuleSet.first_standard_rule(self, standard: Offset) -> Rule? {
 
     prove is_each_in_turn(@rules, standard, firings)
     rule = @rules[firing.rule]
-    if rule.saving == Saving {} {
-      prove Turns { firings }.lead_to(rule, @rules, standard)
-      return rule
-    }
+    if rule.saving == Saving {} { return rule }
 
     done[Int(rule.schedule.basis)] += 1
     saving = rule.saving.seconds

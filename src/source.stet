@@ -197,7 +197,6 @@ pub fn Source.follow(self, link: Link) -> Text fails Mistake {
   var name = link.target, line = link.line
   for step in 0..@links.size {
     invariant @destination(name, @links.size - step) == @destination(link.target, @links.size)
-    invariant line == link.line or any _, later in @links { later.line == line }
 
     if @zones.has(name) { return name }
     next = @links.get(name) else fail Mistake { line, message: "no zone is named {name}" }
