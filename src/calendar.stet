@@ -7,8 +7,8 @@ pub const seconds_per_day = 86_400
 // Seconds ahead of universal time.
 pub type Offset = Int where -seconds_per_day < it < seconds_per_day
 
-const first_second = -62_167_219_200  // 0000-01-01T00:00:00
-const last_second = 253_402_300_799   // 9999-12-31T23:59:59
+pub const first_second = -62_167_219_200  // 0000-01-01T00:00:00
+pub const last_second = 253_402_300_799   // 9999-12-31T23:59:59
 
 type WallSeconds = Int where first_second <= it <= last_second
 
