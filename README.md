@@ -1,7 +1,8 @@
 # Local Time Lookup
 
 A UDP server that converts between universal and local time, for devices that have no room for the
-world's time zone rules. It reports skipped hours, repeated hours and the next clock changes.
+world's time zone rules. It reports skipped hours, repeated hours and the next clock changes, and
+when a schedule next fires.
 
     stet build
     tmp/main --rules zones.txt --listen 127.0.0.1:8123
@@ -22,6 +23,11 @@ Then, in bash:
     $ ask 3 utc Europe/Paris 2027-03-28T02:30:00
     3 skipped 3600
     1806195600 7200 CEST dst
+    $ ask 4 next Europe/Paris 1806039000 mon-fri 22:00,06:30
+    4 due
+    1806094800 2027-03-26T22:00:00 3600 CET std
+    1806294600 2027-03-29T06:30:00 7200 CEST dst
+    more
 
 SIGTERM stops the server. It exits with 2 for a bad option or rules file, and 1 if it can't listen or
 its socket fails.
@@ -44,18 +50,49 @@ three times its request's size, since a sender's address can be forged.
 | `TAG utc ZONE LOCAL` | `TAG unique` | the instant |
 | | `TAG repeated` | each instant, earliest first |
 | | `TAG skipped SECONDS` | the change at which the clocks jumped that far, over this time |
-| either | `TAG pad SIZE` | nothing. Ask again, padded to SIZE bytes |
+| `TAG next ZONE INSTANT DAYS TIMES [COUNT [IF_SKIPPED [IF_REPEATED]]]` | `TAG due` | the next COUNT firings, and `more` or `end` |
+| any | `TAG pad SIZE` | nothing. Ask again, padded to SIZE bytes |
 | | `TAG error CODE` | nothing |
 
 - TAG is 1 to 16 letters and digits of your choice. A datagram that isn't UTF-8, or doesn't begin
-  with a tag and `local` or `utc`, gets no reply.
+  with a tag and `local`, `utc` or `next`, gets no reply.
 - INSTANT is in Unix seconds. LOCAL is written as `2027-03-28T02:30:00`, in the years 0000 to 9999.
 - SETTING is the offset in seconds ahead of universal time, the abbreviation, and `std` or `dst`.
 - Each change or instant is a line of the form `INSTANT SETTING`. Every line ends with a line feed.
-- COUNT is from 0 to 20, and is 2 if it's left out. After `more`, ask from the last change's instant
-  to get the ones that follow. If that's `out-of-range`, at the very ends of those years, ask for 20
-  from the latest instant before it that isn't.
-- CODE is `bad-request`, `unknown-zone`, `bad-time`, `bad-count` or `out-of-range`.
+- COUNT is from 0 to 20 for `local` and 0 to 14 for `next`, and is 2 if it's left out. After `more`,
+  ask from the last instant listed to get the ones that follow. If a change's is `out-of-range`, at
+  the very ends of those years, ask for 20 from the latest instant before it that isn't.
+- CODE is `bad-request`, `unknown-zone`, `bad-days`, `bad-time`, `bad-count` or `out-of-range`.
+
+### Schedules
+`next` lists a schedule's firings strictly after INSTANT, earliest first. Each is a line of the form
+`INSTANT LOCAL SETTING`, as `local` would give them.
+
+DAYS is a list with commas, in small letters and with no leading zeros. A local date is wanted if any
+item picks it, and an item picks nothing in a month that lacks its day.
+
+| Item | Picks |
+|-|-|
+| `daily` | every date |
+| `mon` to `sun` | that weekday |
+| `mon-fri` | a range of weekdays. `fri-mon` wraps round, and `mon-mon` is Monday alone |
+| `1` to `31`, or `last` | that day of the month |
+| `1mon` to `5sun`, or `lastfri` | the month's first to fifth such weekday, or its last |
+
+TIMES is a list with commas of 1 to 24 times of day, in any order, each `HH:MM` or `HH:MM:SS`. Each
+time on each wanted date fires according to what `utc` says of it:
+
+| `utc` says | It fires |
+|-|-|
+| `unique` | at its instant |
+| `skipped` | if IF_SKIPPED is `jump`, the default, at the change that `utc` gives, even on a date that isn't wanted. With `drop`, never |
+| `repeated` | if IF_REPEATED is `first`, the default, at its first instant, even if that has passed. With `last`, at its last, and with `both`, at every one |
+
+Whatever falls on the same second is one firing. Only dates in the years 0000 to 9999 are wanted, and
+an instant that's `out-of-range` never fires.
+
+Too few or too many words is `bad-request`. Otherwise the leftmost bad word decides the error, and a
+bad IF_SKIPPED or IF_REPEATED is `bad-request`.
 
 ## What's proved, and what's tested
 Reading the file's text into `Rule`, `Zone` and `Link` lines is only tested. From those lines to the

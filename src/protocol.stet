@@ -2,9 +2,12 @@
 
 part wire, proofs/replies
 
+import ./alarm { Alarm, IfRepeated, IfSkipped }
 import ./calendar { Instant, LocalTime }
 import ./compile { Zones }
+import ./days { Days }
 import ./timeline { Setting, Timeline }
+import ./timetable { Timetable }
 
 pub const max_datagram_size = 1200
 const max_tag_size = 16
@@ -16,11 +19,15 @@ const max_growth = 3
 type Count = Int where 0 <= it <= 20
 const default_count = 2
 
-type Command = local | utc
+// A firing's line is longer than a change's, so fewer fit.
+type FiringCount = Int where 0 <= it <= 14
+
+type Command = local | utc | next
 
 table Refusal  | code: Str {
   bad_request  | "bad-request"
   unknown_zone | "unknown-zone"
+  bad_days     | "bad-days"
   bad_time     | "bad-time"
   bad_count    | "bad-count"
   out_of_range | "out-of-range"
@@ -94,6 +101,35 @@ fn answer_utc(zone: Timeline, local: LocalTime) -> Text {
   }
 }
 
+fn firing_line(zone: Timeline, instant: Instant) -> Text {
+  local = zone.to_local(instant) else panic("a firing is never out of range")
+  "{instant} {local.format()} {describe(zone.setting_at(instant))}\n"
+}
+
+fn list_firings(zone: Timeline, alarm: Alarm, after: Instant, count: FiringCount) -> Text {
+  due = alarm.due(zone, after, count)
+  var text = "due\n"
+  for instant in due.firings { text.add(firing_line(zone, instant)) }
+  text.add(if due.has_more { "more\n" } else { "end\n" })
+  text
+}
+
+// The words are read from left to right, since the first bad one decides the error.
+fn answer_next(zones: Zones, arguments: [Str]) -> Text fails Refusal {
+  if not (4 <= arguments.size <= 7) { fail :bad_request }
+  zone = (zones.get(arguments[0]) else fail :unknown_zone).value
+  after = read_instant(arguments[1])
+  if zone.to_local(after) is none { fail :out_of_range }
+  days = Days.parse(arguments[2]) else fail :bad_days
+  times = timetable.parse_times(arguments[3]) else fail :bad_time
+  asked = if arguments.get(4) is some(word) { read_count(word) } else { default_count }
+  count = FiringCount.of(asked) else fail :bad_count
+  if_skipped = IfSkipped.from_name(arguments.get(5) else "jump") else fail :bad_request
+  if_repeated = IfRepeated.from_name(arguments.get(6) else "first") else fail :bad_request
+  alarm = Alarm { timetable: Timetable { days, times }, if_skipped, if_repeated }
+  list_firings(zone, alarm, after, count)
+}
+
 fn answer(zones: Zones, command: Command, arguments: [Str]) -> Text fails Refusal {
   spec expected = answer_text(zones, command is :local, arguments)
   claim if succeeds { result == expected }
@@ -102,6 +138,7 @@ fn answer(zones: Zones, command: Command, arguments: [Str]) -> Text fails Refusa
   // With a tag of 16 bytes and a space, that makes 900, which a request of 300 bytes allows.
   claim if succeeds { result.size <= 883 }
 
+  if command is :next { return answer_next(zones, arguments) }
   [name, _, ..] = arguments else fail :bad_request
   zone = (zones.get(name) else fail :unknown_zone).value
   match (command, arguments[1..]) {

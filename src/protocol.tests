@@ -59,7 +59,6 @@ test "a zone west of Greenwich is told of a change on the last evening of 9999" 
     == "1 skipped 3600\n253402329600 -32400 B std\n"
 }
 
-// NOTES.md asks the owner whether these should be in range.
 test "a listed change can be outside the years, and those after it can still be had" {
   late = "Zone Z 0 - A 9999 Dec 31 25\n1 - B 9999 Dec 31 30\n0 - C"
   expect ask_about(late, "1 local Z 0 1")?.lines()[1..] == ["253402304400 3600 B std", "more"]
@@ -127,6 +126,8 @@ test "no reply is taken for a request" {
       "local local",
       "utc utc Europe/Paris 2027-03-28T02:30:00",
       "local local Europe/Paris 0 0",
+      "next next",
+      "next next Europe/Paris 0 daily 06:30 0",
     ),
   ) else panic("a request is answered")
   expect reply_to(sample_zones(), reply) is none
@@ -153,4 +154,133 @@ test "a zone whose instants might not fit in a reply is refused" {
     line: 22,
     message: "the clocks change over 20 times in two days",
   }
+}
+
+const sample_rules: [u8] = embed "../zones.txt"
+
+// The sample rules, and a zone that skips Friday 30 December 2011.
+fn ask_sample(request: Str) -> Text? {
+  ask_about(source.intact_text(sample_rules) + "Zone Isle -10 - %z 2011 Dec 30\n14 - %z\n", request)
+}
+
+test "a weekday schedule carries on over the weekend of a clock change" {
+  expect ask_sample("1 next Europe/Paris 1806039000 mon-fri 22:00,06:30 3") == """
+    1 due
+    1806094800 2027-03-26T22:00:00 3600 CET std
+    1806294600 2027-03-29T06:30:00 7200 CEST dst
+    1806350400 2027-03-29T22:00:00 7200 CEST dst
+    more
+
+    """
+}
+
+test "skipped times fire once at the jump, or are dropped" {
+  expect ask_sample("2 next Europe/Paris 1806148800 daily 02:15,02:45,03:00") == """
+    2 due
+    1806195600 2027-03-28T03:00:00 7200 CEST dst
+    1806279300 2027-03-29T02:15:00 7200 CEST dst
+    more
+
+    """
+  expect ask_sample("2 next Europe/Paris 1806148800 sun 02:30 1 drop") == """
+    2 due
+    1806798600 2027-04-04T02:30:00 7200 CEST dst
+    more
+
+    """
+}
+
+test "a repeated hour fires in the order of its instants" {
+  expect ask_sample("3 next Europe/Paris 1824897600 sat-mon 02:15,02:45 4 jump both") == """
+    3 due
+    1824941700 2027-10-31T02:15:00 7200 CEST dst
+    1824943500 2027-10-31T02:45:00 7200 CEST dst
+    1824945300 2027-10-31T02:15:00 3600 CET std
+    1824947100 2027-10-31T02:45:00 3600 CET std
+    more
+
+    """
+}
+
+test "a restart in a repeated hour neither repeats a firing nor loses one" {
+  expect ask_sample("4 next Europe/Paris 1824944400 daily 02:30 1") == """
+    4 due
+    1825032600 2027-11-01T02:30:00 3600 CET std
+    more
+
+    """
+  expect ask_sample("4 next Europe/Paris 1824944400 daily 02:30 1 jump last") == """
+    4 due
+    1824946200 2027-10-31T02:30:00 3600 CET std
+    more
+
+    """
+}
+
+test "days of the month are passed over where they're missing, and fire once where they overlap" {
+  expect ask_sample("5 next America/New_York 1832716800 31,1mon,lastfri 12:00:30 6") == """
+    5 due
+    1832950830 2028-01-31T12:00:30 -18000 EST std
+    1833555630 2028-02-07T12:00:30 -18000 EST std
+    1835110830 2028-02-25T12:00:30 -18000 EST std
+    1835974830 2028-03-06T12:00:30 -18000 EST std
+    1838131230 2028-03-31T12:00:30 -14400 EDT dst
+    1838390430 2028-04-03T12:00:30 -14400 EDT dst
+    more
+
+    """
+}
+
+test "a whole skipped Friday fires once, as Saturday begins" {
+  expect ask_sample("6 next Isle 1325116800 fri 08:00,20:00") == """
+    6 due
+    1325239200 2011-12-31T00:00:00 50400 +14 std
+    1325786400 2012-01-06T08:00:00 50400 +14 std
+    more
+
+    """
+}
+
+test "firings end with the calendar" {
+  expect ask_sample("7 next UTC 253402128000 last,30 23:59:59") == """
+    7 due
+    253402214399 9999-12-30T23:59:59 0 UTC std
+    253402300799 9999-12-31T23:59:59 0 UTC std
+    end
+
+    """
+  expect ask_sample("7 next UTC 253402128000 last,30 23:59:59 1")
+    == "7 due\n253402214399 9999-12-30T23:59:59 0 UTC std\nmore\n"
+  expect ask_sample("7 next UTC 253402300798 daily 23:59:59 0") == "7 due\nmore\n"
+  expect ask_sample("7 next UTC 253402300799 daily 23:59:59 0") == "7 due\nend\n"
+}
+
+test "a bad schedule is told what's wrong with it" {
+  expect ask_sample("8 next UTC 0 daily") == "8 error bad-request\n"
+  expect ask_sample("8 next UTC 0 mon, 24:00") == "8 error bad-days\n"
+  expect ask_sample("8 next UTC 0 daily 6:30") == "8 error bad-time\n"
+  expect ask_sample("8 next UTC 0 daily 06:30 15") == "8 error bad-count\n"
+  expect ask_sample("8 next UTC 0 daily 06:30 2 first") == "8 error bad-request\n"
+  expect reply_to(compile.compile("Zone UTC 0 - UTC"), "8 next UTC 0 daily 06:30 14")
+    == "8 pad 177\n"
+}
+
+test "the number of words decides a schedule's error, and then the leftmost bad word" {
+  expect ask("1 next{each("", " Mars x x", " Mars x x x x x x x")}") == "1 error bad-request\n"
+  expect ask("1 next Mars x x x x x x") == "1 error unknown-zone\n"
+  expect ask("1 next Europe/Paris x x x x x x") == "1 error bad-time\n"
+  expect ask("1 next Europe/Paris {each("253402297200", "-62167222801", "999999999999")} x x x x x")
+    == "1 error out-of-range\n"
+  expect ask("1 next Europe/Paris 0 x x x x x") == "1 error bad-days\n"
+  expect ask("1 next Europe/Paris 0 1 x x x x") == "1 error bad-time\n"
+  expect ask("1 next Europe/Paris 0 1 06:30 {each("-1", "15", "21", "jump")} x x")
+    == "1 error bad-count\n"
+  expect ask("1 next Europe/Paris 0 1 06:30 2 {each("Jump first", "drop jump")}")
+    == "1 error bad-request\n"
+}
+
+test "300 bytes are enough for the longest list of firings" {
+  request = "{"t".repeat(16)} next Z -62000000000 daily 06:30 14"
+  reply = ask_about("Zone Z -23 - ABCDEFGHIJKLMNOP", request) else ""
+  expect reply.size == 880 and reply.ends_with("more\n")
 }
