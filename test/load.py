@@ -13,6 +13,11 @@ RULES = """\
 Rule Always 0 max - Mar lastSun 1:00u 1:00 S
 Rule Always 0 max - Oct lastSun 1:00u 0    -
 """ + "".join(f"Zone Z{i} 1:00 Always CE%sT\n" for i in range(100))
+# This zone skips 02:00 to 03:00 on the first of every month.
+RULES += "Zone Monthly 0 Monthly X\n" + "".join(
+    f"Rule Monthly 0 max - {month} 1 2:00 1:00 -\nRule Monthly 0 max - {month} 15 2:00 0 -\n"
+    for month in "Jan Feb Mar Apr May Jun Jul Aug Sep Oct Nov Dec".split()
+)
 FIRST_INSTANT, LAST_INSTANT = -62_167_222_800, 253_402_297_199
 
 
@@ -29,12 +34,17 @@ def check_round_trips(seed):
         assert [str(instant), *setting] in client.ask(f"utc {zone} {local}")[1:], (zone, instant)
 
 
+def check_schedule_that_never_fires():
+    times = ",".join(f"02:{minute:02}" for minute in range(24))
+    assert Client().ask(f"next Monthly -62167219200 {'1,' * 500}1 {times} 14 drop") == [["due"], ["end"]]
+
+
 def check_noise():
     client, rng = Client(), random.Random(0)
     with socket.socket(type=socket.SOCK_DGRAM) as stranger:
         for _ in range(200):
             for size in 0, 1, 1200, 1201, 65_507:
-                start = rng.choice([b"", b"1 utc Z0 ", b"1 local Z0 "])
+                start = rng.choice([b"", b"1 utc Z0 ", b"1 local Z0 ", b"1 next Z0 0 "])
                 stranger.sendto((start + rng.randbytes(size))[:size], ADDRESS)
             assert client.ask("local Z0 0 0")[0][0] == "ok"
     assert client.ask("local Z0 0 0".ljust(1200 - len("201 ")))[0][0] == "ok"
@@ -43,6 +53,7 @@ def check_noise():
 pathlib.Path("rules.txt").write_text(RULES)
 with server("rules.txt"):
     check_paging()
+    check_schedule_that_never_fires()
     check_noise()
     with concurrent.futures.ThreadPoolExecutor(40) as pool:
         list(pool.map(check_round_trips, range(40)))
