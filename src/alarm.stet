@@ -1,7 +1,7 @@
 // When a caller's schedule fires in a zone. Here it's an Alarm, since a Schedule belongs to a rule.
 
 import ./calendar { Instant, LocalTime }
-import ./timeline { Timeline }
+import ./timeline { Resolution, Timeline }
 import ./timetable { Timetable }
 
 pub type IfSkipped = jump | drop
@@ -9,8 +9,30 @@ pub type IfRepeated = first | last | both
 
 pub data Alarm { timetable: Timetable, if_skipped: IfSkipped, if_repeated: IfRepeated }
 
-// Whether a wanted local time fires at this instant.
+// Whether a local time would fire at an instant, given what `utc` says of it.
+spec fn Alarm.chooses(self, resolution: Resolution, instant: Instant) -> Bool {
+  match resolution {
+    :skipped(gap) => @if_skipped is :jump and instant == gap.change.at
+    :occurs(instants) => instants.has(instant)
+      and (if @if_repeated is :first {
+        every other in instants { instant <= other }
+      })
+      and (if @if_repeated is :last {
+        every other in instants { other <= instant }
+      })
+  }
+}
+
+// This defines the firings, and has no place for when the caller asked.
+pub spec fn Alarm.is_firing(self, zone: Timeline, instant: Instant) -> Bool {
+  zone.to_local(instant) is not none and any local: LocalTime {
+    @timetable.wants(local) and @chooses(zone.to_universal(local), instant)
+  }
+}
+
 fn Alarm.fires_for(self, zone: Timeline, local: LocalTime, instant: Instant) -> Bool {
+  claim result == @chooses(zone.to_universal(local), instant)
+
   match zone.to_universal(local) {
     :skipped(gap) => @if_skipped is :jump and gap.change.at == instant
     :occurs(instants) => match @if_repeated {
@@ -22,6 +44,8 @@ fn Alarm.fires_for(self, zone: Timeline, local: LocalTime, instant: Instant) -> 
 }
 
 fn Alarm.fires_at(self, zone: Timeline, instant: Instant) -> Bool {
+  claim result == @is_firing(zone, instant)
+
   shown = zone.to_local(instant) else return false
 
   // A second can fire for the time that it shows, or for one that the clocks have just jumped over.
@@ -31,6 +55,14 @@ fn Alarm.fires_at(self, zone: Timeline, instant: Instant) -> Bool {
   }
 
   while @timetable.first_in(from, shown.seconds + 1) is some(local) {
+    invariant every earlier: LocalTime {
+      if earlier.seconds < from and @timetable.wants(earlier) {
+        not @chooses(zone.to_universal(earlier), instant)
+      }
+    }
+
+    decreases shown.seconds + 1 - from
+
     if @fires_for(zone, local, instant) { return true }
     from = local.seconds + 1
   }
@@ -41,6 +73,11 @@ fn Alarm.fires_at(self, zone: Timeline, instant: Instant) -> Bool {
 // The next second that might fire: one that shows a wanted time, or else the next change. This goes
 // by instants and not by dates, since clocks that go back can return to an earlier date.
 fn Alarm.candidate_after(self, zone: Timeline, instant: Instant) -> Instant? {
+  claim if result is some(next) { next > instant }
+  claim every later: Instant {
+    if later > instant and @is_firing(zone, later) { result is some(next) and next <= later }
+  }
+
   offset = zone.setting_at(instant).offset
   change_at = zone.upcoming(instant, 1).changes.first()?.at
   until = change_at else calendar.last_instant + 1
@@ -49,8 +86,20 @@ fn Alarm.candidate_after(self, zone: Timeline, instant: Instant) -> Instant? {
 }
 
 fn Alarm.firing_after(self, zone: Timeline, after: Instant) -> Instant? {
+  claim if result is some(next) { next > after and @is_firing(zone, next) }
+  claim every later: Instant {
+    if later > after and @is_firing(zone, later) { result is some(next) and next <= later }
+  }
+
   var instant = after
   loop {
+    invariant after <= instant
+    invariant every passed: Instant {
+      if after < passed <= instant { not @is_firing(zone, passed) }
+    }
+
+    decreases calendar.last_instant - instant
+
     instant = try @candidate_after(zone, instant)
     if @fires_at(zone, instant) { return instant }
   }
@@ -60,12 +109,72 @@ pub data Due { firings: List<Instant>, has_more: Bool }
 
 // Returns the next `count` firings after an instant, or as many as there are.
 pub fn Alarm.due(self, zone: Timeline, after: Instant, count: Size) -> Due {
+  claim every i in 1..result.firings.size { result.firings[i - 1] < result.firings[i] }
+  claim every instant in result.firings { instant > after and @is_firing(zone, instant) }
+  claim if result.has_more { result.firings.size == count } else { result.firings.size <= count }
+
+  // A firing is left out only if the caller is told that there are more, and it's past those
+  // listed.
+  claim every instant: Instant {
+    if instant > after and @is_firing(zone, instant) and not result.firings.has(instant) {
+      result.has_more and every listed in result.firings { listed < instant }
+    }
+  }
+
+  claim if result.has_more {
+    any instant: Instant {
+      instant > after and @is_firing(zone, instant) and not result.firings.has(instant)
+    }
+  }
+
   var firings = List<Instant>(), latest = after
   while @firing_after(zone, latest) is some(instant) {
+    invariant after <= latest and firings.size <= count
+    invariant every i in 1..firings.size { firings[i - 1] < firings[i] }
+    invariant every each: Instant {
+      firings.has(each) == (after < each <= latest and @is_firing(zone, each))
+    }
+
+    decreases count - firings.size
+
     if firings.size == count { return Due { firings, has_more: true } }
     firings.push(instant)
     latest = instant
   }
 
   Due { firings, has_more: false }
+}
+
+// Whenever two callers ask, each is told of every firing that the other is, if it's after the
+// second that it asked from, unless it's told that there are more and this one is past its list.
+pub proof fn firings_do_not_depend_on_when_you_ask(
+  alarm: Alarm,
+  zone: Timeline,
+  asked: Instant,
+  count: Size,
+  asked_again: Instant,
+  count_again: Size,
+) {
+  spec again = alarm.due(zone, asked_again, count_again)
+  claim every instant in alarm.due(zone, asked, count).firings {
+    if instant <= asked_again {
+      not again.firings.has(instant)
+    } else {
+      again.firings.has(instant)
+        or (again.has_more and every listed in again.firings { listed < instant })
+    }
+  }
+}
+
+// At each firing the clocks show a wanted time, or have just jumped over one.
+pub proof fn nothing_fires_unasked(alarm: Alarm, zone: Timeline, asked: Instant, count: Size) {
+  claim every instant in alarm.due(zone, asked, count).firings {
+    before = instant - 1 + zone.setting_at(instant - 1).offset
+    shown = instant + zone.setting_at(instant).offset
+    any local: LocalTime {
+      alarm.timetable.wants(local)
+        and (local.seconds == shown
+          or (alarm.if_skipped is :jump and before < local.seconds < shown))
+    }
+  }
 }

@@ -45,7 +45,7 @@ spec fn written(local: LocalTime) -> [u8] {
     + clock_text(local.seconds.floor_mod(86_400))
 }
 
-spec fn clock_text(second: Int) -> [u8] {
+pub spec fn clock_text(second: Int) -> [u8] {
   zero_padded(second / 3600, 2)
     + ":"
     + zero_padded(second % 3600 / 60, 2)

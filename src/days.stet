@@ -18,9 +18,59 @@ type Item =
   | nth(Ordinal, Weekday)
   | last(Weekday)
 
-fn parse_weekday(word: Str) -> Weekday? { 1 + (try weekday_names.find(word)) }
+spec fn name_of(weekday: Weekday) -> [u8] {
+  match weekday {
+    1 => "mon"
+    2 => "tue"
+    3 => "wed"
+    4 => "thu"
+    5 => "fri"
+    6 => "sat"
+    else => "sun"
+  }
+}
+
+// Each item has just one spelling.
+spec fn spelling(item: Item) -> [u8] {
+  match item {
+    :daily => "daily"
+    :weekday(weekday) => name_of(weekday)
+    :range(from, to) => name_of(from) + "-" + name_of(to)
+    :day(day) => signed_decimal(day)
+    :last_day => "last"
+    :nth(ordinal, weekday) => signed_decimal(ordinal) + name_of(weekday)
+    :last(weekday) => "last" + name_of(weekday)
+  }
+}
+
+spec fn is_picked(date: Date, item: Item) -> Bool {
+  today = time.weekday_of(date)
+  length = time.month_length(date.year, date.month)
+  match item {
+    :daily => true
+    :weekday(weekday) => today == weekday
+    :range(from, to) => if from <= to { from <= today <= to } else { today >= from or today <= to }
+    :day(day) => date.day == day
+    :last_day => date.day == length
+    :nth(ordinal, weekday) => today == weekday and 1 <= date.day - 7 * (ordinal - 1) <= 7
+    :last(weekday) => today == weekday and date.day + 7 > length
+  }
+}
+
+fn parse_weekday(word: Str) -> Weekday? {
+  claim every weekday: Weekday {
+    (result == some(weekday)) == (word.bytes == name_of(weekday))
+  }
+
+  1 + (try weekday_names.find(word))
+}
 
 fn Item.parse(word: Str) -> Item? {
+  claim if result is some(item) { word.bytes == spelling(item) }
+  claim every item: Item {
+    if word.bytes == spelling(item) { result == some(item) }
+  }
+
   if word == "daily" { return :daily }
   if word == "last" { return :last_day }
   if word.strip_prefix("last") is some(name) { return :last(try parse_weekday(name)) }
@@ -35,6 +85,8 @@ fn Item.parse(word: Str) -> Item? {
 }
 
 fn Item.picks(self, date: Date) -> Bool {
+  claim result == is_picked(date, self)
+
   days_left = time.days_in_month(date.year, date.month) - date.day
   match self {
     :daily => true
@@ -51,10 +103,22 @@ pub type Days { items: List<Item> }
 
 // Reads a list of items with commas between them.
 pub fn Days.parse(text: Str) -> Days? {
+  spec words = text.split(',').list()
+  claim (result is not none) == every word in words { Item.parse(word) is not none }
+  claim if result is some(days) {
+    every item: Item {
+      days.items.has(item) == any word in words { Item.parse(word) == some(item) }
+    }
+  }
+
   // Each item is kept once, so that a datagram full of the same one is no slower to answer.
   var items = List<Item>()
   for word in text.split(',') { items.push_unique(try Item.parse(word)) }
   Days { items }
 }
 
-pub fn Days.has(self, date: Date) -> Bool { @items.any(item => item.picks(date)) }
+pub fn Days.has(self, date: Date) -> Bool {
+  claim result == any item in @items { is_picked(date, item) }
+
+  @items.any(item => item.picks(date))
+}

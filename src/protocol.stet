@@ -102,20 +102,37 @@ fn answer_utc(zone: Timeline, local: LocalTime) -> Text {
 }
 
 fn firing_line(zone: Timeline, instant: Instant) -> Text {
+  proved require zone.to_local(instant) is not none
+  claim result == firing_text(zone, instant) and result.size <= 61
+
   local = zone.to_local(instant) else panic("a firing is never out of range")
   "{instant} {local.format()} {describe(zone.setting_at(instant))}\n"
 }
 
 fn list_firings(zone: Timeline, alarm: Alarm, after: Instant, count: FiringCount) -> Text {
+  claim result == due_text(zone, alarm, after, count)
+  claim result.size <= 883
+
   due = alarm.due(zone, after, count)
   var text = "due\n"
-  for instant in due.firings { text.add(firing_line(zone, instant)) }
+  for i, instant in due.firings {
+    invariant text == "due\n" + due.firings[..i].flat_map(each => firing_text(zone, each))
+    invariant text.size <= 4 + 61 * i
+
+    text.add(firing_line(zone, instant))
+  }
+
   text.add(if due.has_more { "more\n" } else { "end\n" })
   text
 }
 
 // The words are read from left to right, since the first bad one decides the error.
 fn answer_next(zones: Zones, arguments: [Str]) -> Text fails Refusal {
+  claim if succeeds { result == next_text(zones, arguments) and result.size <= 883 }
+  claim if fails refusal {
+    next_text(zones, arguments) == "error " + refusal.code + "\n"
+  }
+
   if not (4 <= arguments.size <= 7) { fail :bad_request }
   zone = (zones.get(arguments[0]) else fail :unknown_zone).value
   after = read_instant(arguments[1])
@@ -131,7 +148,7 @@ fn answer_next(zones: Zones, arguments: [Str]) -> Text fails Refusal {
 }
 
 fn answer(zones: Zones, command: Command, arguments: [Str]) -> Text fails Refusal {
-  spec expected = answer_text(zones, command is :local, arguments)
+  spec expected = answer_text(zones, command.name, arguments)
   claim if succeeds { result == expected }
   claim if fails refusal { expected == "error " + refusal.code + "\n" }
 

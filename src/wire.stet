@@ -6,7 +6,7 @@ spec fn is_request(words: [Str]) -> Bool {
   words.size >= 2
     and words[0].size <= 16
     and (every byte in words[0].bytes { byte is '0'..='9' | 'A'..='Z' | 'a'..='z' })
-    and (words[1] == "local" or words[1] == "utc")
+    and (words[1] == "local" or words[1] == "utc" or words[1] == "next")
 }
 
 spec fn setting_text(setting: Setting) -> [u8] {
@@ -42,8 +42,50 @@ spec fn utc_text(zone: Timeline, local: LocalTime) -> [u8] {
   }
 }
 
+spec fn firing_text(zone: Timeline, instant: Instant) -> [u8] {
+  local = zone.to_local(instant) else return []  // No firing is out of range.
+  signed_decimal(instant) + " " + local.format() + " " + setting_text(zone.setting_at(instant))
+}
+
+spec fn due_text(zone: Timeline, alarm: Alarm, after: Instant, count: Size) -> [u8] {
+  due = alarm.due(zone, after, count)
+  "due\n"
+    + due.firings.flat_map(instant => firing_text(zone, instant))
+    + if due.has_more { "more\n" } else { "end\n" }
+}
+
+spec fn next_text(zones: Zones, arguments: [Str]) -> [u8] {
+  if arguments.size < 4 or arguments.size > 7 { return "error bad-request\n" }
+  zone = zones.get(arguments[0]) else return "error unknown-zone\n"
+  seconds = arguments[1].to_int() else return "error bad-time\n"
+  after = Instant.of(seconds) else return "error out-of-range\n"
+  if zone.to_local(after) is none { return "error out-of-range\n" }
+  days = Days.parse(arguments[2]) else return "error bad-days\n"
+  times = timetable.parse_times(arguments[3]) else return "error bad-time\n"
+  count = (if arguments.size > 4 { arguments[4].to_int() } else { some(2) })
+    else return "error bad-count\n"
+  if count < 0 or count > 14 { return "error bad-count\n" }
+  if_skipped: IfSkipped = match arguments.get(5) {
+    none | some("jump") => :jump
+    some("drop") => :drop
+    else => return "error bad-request\n"
+  }
+
+  if_repeated: IfRepeated = match arguments.get(6) {
+    none | some("first") => :first
+    some("last") => :last
+    some("both") => :both
+    else => return "error bad-request\n"
+  }
+
+  alarm = Alarm { timetable: Timetable { days, times }, if_skipped, if_repeated }
+  due_text(zone.value, alarm, after, count)
+}
+
 // What follows the tag in the reply to a request that's long enough.
-spec fn answer_text(zones: Zones, is_local: Bool, arguments: [Str]) -> [u8] {
+spec fn answer_text(zones: Zones, verb: Str, arguments: [Str]) -> [u8] {
+  if verb == "next" { return next_text(zones, arguments) }
+  is_local = verb == "local"
   if arguments.size < 2 { return "error bad-request\n" }
   zone = zones.get(arguments[0]) else return "error unknown-zone\n"
   if arguments.size > (if is_local { 3 } else { 2 }) { return "error bad-request\n" }
@@ -62,5 +104,5 @@ spec fn answer_text(zones: Zones, is_local: Bool, arguments: [Str]) -> [u8] {
 spec fn full_reply(zones: Zones, words: [Str]) -> [u8] {
   require is_request(words)
 
-  words[0] + " " + answer_text(zones, words[1] == "local", words[2..])
+  words[0] + " " + answer_text(zones, words[1], words[2..])
 }

@@ -26,12 +26,13 @@ proof fn instant_is_listed(prefix: [u8], zone: Timeline, instant: Instant, local
   }
 }
 
-// Whether text begins with two letters that neither `local` nor `utc` begins with.
+// Whether text begins with two letters that none of `local`, `utc` and `next` begins with.
 spec fn begins_with_no_command(text: [u8]) -> Bool {
   text.size >= 2
     and text[0] is 'a'..='z'
     and text[1] is 'a'..='z'
     and text[0] != 'l'
+    and text[0] != 'n'
     and text[1] != 't'
 }
 
