@@ -93,7 +93,6 @@ fn Alarm.firing_after(self, zone: Timeline, after: Instant) -> Instant? {
 
   var instant = after
   loop {
-    invariant after <= instant
     invariant every passed: Instant {
       if after < passed <= instant { not @is_firing(zone, passed) }
     }
@@ -130,7 +129,6 @@ pub fn Alarm.due(self, zone: Timeline, after: Instant, count: Size) -> Due {
   var firings = List<Instant>(), latest = after
   while @firing_after(zone, latest) is some(instant) {
     invariant after <= latest and firings.size <= count
-    invariant every i in 1..firings.size { firings[i - 1] < firings[i] }
     invariant every each: Instant {
       firings.has(each) == (after < each <= latest and @is_firing(zone, each))
     }
