@@ -20,8 +20,9 @@ def firings_around(zone, change, if_skipped, if_repeated):
     today = (datetime.datetime.fromtimestamp(change - 1, zone).date() - EPOCH.date()).days
     for day in range(today - 1, today + 3):
         for local in (day * DAY + clock for clock in CLOCKS):
-            wall = EPOCH + datetime.timedelta(seconds=local)
-            first, last = (int(wall.replace(tzinfo=zone, fold=f).timestamp()) for f in (0, 1))
+            wall = EPOCH + datetime.timedelta(0, local)
+            first = local - int(zone.utcoffset(wall).total_seconds())
+            last = local - int(zone.utcoffset(wall.replace(fold=1)).total_seconds())
             if first <= last:
                 firings.update({"first": [first], "last": [last], "both": [first, last]}[if_repeated])
             elif if_skipped == "jump":
