@@ -111,6 +111,12 @@ bytes that are handed to the socket, these are proved for every file that's acce
 - **Upcoming changes** are in order, and are exactly the seconds in which the setting becomes
   another, up to the last that's listed. `end` means that there are no others, to a day after the
   end of 9999.
+- **A schedule's firings** are in order, and are exactly the seconds after INSTANT that "Schedules"
+  describes, up to the last that's listed. `more` comes only after COUNT of them, with another to
+  follow, and `end` means that there are no others. So they don't depend on when you ask. At each
+  one the clocks show a wanted time or, with `jump`, have just jumped over one.
+- **DAYS and TIMES** are read if, and only if, they're written as above, and each item picks the
+  dates that its row says.
 - **Every request gets its reply,** as src/wire.stet spells it out, errors included. A request of
   300 bytes is never told to pad, and no reply is over 900 bytes.
 - **No floods.** A datagram gets at most one reply, sent to its sender and at most three times its
@@ -125,8 +131,11 @@ These are only tested:
   which a month begins, which is tested for every month.
 - Which files are refused, that good ones aren't, and that the line named is the one at fault. The
   tests draw zones whose lines and rules collide, and damage a sample file word by word.
+- How long a request takes. With the world's rules, the slowest `next` that we could make takes about
+  0.1 ms. With made-up rules that skip all of a schedule's times, searching 10,000 years took 0.15 s.
 - Receiving datagrams and passing them on, starting, stopping and the exit codes.
 
 The tests also compare the replies with two clocks that tick through drawn rules, one for years of
-rules and one for zones of several lines. test/real_zones.py compares them with what `zic` compiled
-for every real zone, and skips on a system with no tzdata.zi.
+rules and one for zones of several lines, and compare `next` with a controller that asks `utc` about
+each day and time. test/real_zones.py and test/real_schedules.py compare them with what `zic` compiled
+for every real zone, and skip on a system with no tzdata.zi.
