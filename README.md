@@ -132,7 +132,8 @@ These are only tested:
 - Which files are refused, that good ones aren't, and that the line named is the one at fault. The
   tests draw zones whose lines and rules collide, and damage a sample file word by word.
 - How long a request takes. With the world's rules, the slowest `next` that we could make takes about
-  0.1 ms. With made-up rules that skip all of a schedule's times, searching 10,000 years took 0.15 s.
+  0.1 ms. If made-up rules skip all of a schedule's times, `drop` searches to the end of 9999 while
+  other callers wait. That took 0.15 s with a skip in every month, and 3.5 s with one on most days.
 - Receiving datagrams and passing them on, starting, stopping and the exit codes.
 
 The tests also compare the replies with two clocks that tick through drawn rules, one for years of
