@@ -54,15 +54,21 @@ three times its request's size, since a sender's address can be forged.
 | any | `TAG pad SIZE` | nothing. Ask again, padded to SIZE bytes |
 | | `TAG error CODE` | nothing |
 
-- TAG is 1 to 16 letters and digits of your choice. A datagram that isn't UTF-8, or doesn't begin
-  with a tag and `local`, `utc` or `next`, gets no reply.
+- TAG is 1 to 16 letters and digits of your choice. If the word after it isn't exactly `local`, `utc`
+  or `next`, the error is `unknown-command`, whatever follows.
 - INSTANT is in Unix seconds. LOCAL is written as `2027-03-28T02:30:00`, in the years 0000 to 9999.
 - SETTING is the offset in seconds ahead of universal time, the abbreviation, and `std` or `dst`.
 - Each change or instant is a line of the form `INSTANT SETTING`. Every line ends with a line feed.
 - COUNT is from 0 to 20 for `local` and 0 to 14 for `next`, and is 2 if it's left out. After `more`,
   ask from the last instant listed to get the ones that follow. If a change's is `out-of-range`, at
   the very ends of those years, ask for 20 from the latest instant before it that isn't.
-- CODE is `bad-request`, `unknown-zone`, `bad-days`, `bad-time`, `bad-count` or `out-of-range`.
+- CODE is `bad-request`, `unknown-command`, `unknown-zone`, `bad-days`, `bad-time`, `bad-count` or
+  `out-of-range`.
+
+Asking again won't help with these datagrams, which never get a reply:
+- One that's empty or over 1200 bytes, isn't UTF-8, or doesn't begin with a tag.
+- One that begins and ends as a reply does, down to its last line feed, or two servers could be set
+  answering each other forever. A request that ends in padding is never taken for a reply.
 
 ### Schedules
 `next` lists a schedule's firings strictly after INSTANT, earliest first. Each is a line of the form

@@ -27,6 +27,14 @@ test "the server ignores noise and oversized datagrams, and answers the next req
   })
 }
 
+test "the server says that a command is wrong, and doesn't answer if that comes back to it" {
+  with_server(() => {
+    reply = ask("display", "1 nxet UTC 0 daily 06:30".pad_end(1200))
+    expect reply == "1 error unknown-command\n"
+    expect ask("display", reply) == ""
+  })
+}
+
 test "callers that ask at once each get their own answer" {
   with_server(() => {
     replies = simulate(

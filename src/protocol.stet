@@ -24,13 +24,14 @@ type FiringCount = Int where 0 <= it <= 14
 
 type Command = local | utc | next
 
-table Refusal  | code: Str {
-  bad_request  | "bad-request"
-  unknown_zone | "unknown-zone"
-  bad_days     | "bad-days"
-  bad_time     | "bad-time"
-  bad_count    | "bad-count"
-  out_of_range | "out-of-range"
+table Refusal     | code: Str {
+  bad_request     | "bad-request"
+  unknown_command | "unknown-command"
+  unknown_zone    | "unknown-zone"
+  bad_days        | "bad-days"
+  bad_time        | "bad-time"
+  bad_count       | "bad-count"
+  out_of_range    | "out-of-range"
 }
 
 // The tag is the caller's own word, which lets it match a reply to its request.
@@ -147,14 +148,15 @@ fn answer_next(zones: Zones, arguments: [Str]) -> Text fails Refusal {
   list_firings(zone, alarm, after, count)
 }
 
-fn answer(zones: Zones, command: Command, arguments: [Str]) -> Text fails Refusal {
-  spec expected = answer_text(zones, command.name, arguments)
+fn answer(zones: Zones, verb: Str, arguments: [Str]) -> Text fails Refusal {
+  spec expected = answer_text(zones, verb, arguments)
   claim if succeeds { result == expected }
   claim if fails refusal { expected == "error " + refusal.code + "\n" }
 
   // With a tag of 16 bytes and a space, that makes 900, which a request of 300 bytes allows.
   claim if succeeds { result.size <= 883 }
 
+  command = Command.from_name(verb) else fail :unknown_command
   if command is :next { return answer_next(zones, arguments) }
   [name, _, ..] = arguments else fail :bad_request
   zone = (zones.get(name) else fail :unknown_zone).value
@@ -166,7 +168,24 @@ fn answer(zones: Zones, command: Command, arguments: [Str]) -> Text fails Refusa
   }
 }
 
-// Returns none unless the datagram is text that begins with a tag and a command.
+// Whether what follows a tag begins and ends as it does in a reply. The first word alone doesn't
+// settle that, since a caller may well type `due` for `next`.
+fn reads_as_reply(rest: [u8]) -> Bool {
+  lines = rest.strip_suffix("\n") else return false
+  if lines.starts_with(" ok ") or lines.starts_with(" due\n") {
+    lines.ends_with("\nmore") or lines.ends_with("\nend")
+  } else if lines.starts_with(" unique\n")
+      or lines.starts_with(" repeated\n")
+      or lines.starts_with(" skipped ") {
+    lines.ends_with(" std") or lines.ends_with(" dst")
+  } else if lines.strip_prefix(" error ") is some(code) {
+    Refusal.all.any(refusal => refusal.code.bytes == code)
+  } else {
+    lines.strip_prefix(" pad ") is some(size) and size.to_int() is not none
+  }
+}
+
+// Returns none unless the datagram is text that begins with a tag, and isn't itself a reply.
 pub fn reply_to(zones: Zones, datagram: [u8]) -> Text? {
   claim never panics
   claim terminates
@@ -191,8 +210,10 @@ pub fn reply_to(zones: Zones, datagram: [u8]) -> Text? {
   words = (try datagram.utf8()).words().list()
   [tag, verb, ..] = words[..] else return none
   if not is_tag(tag) { return none }
-  command = try Command.from_name(verb)
-  body = answer(zones, command, words[2..]) catch refusal { "error {refusal.code}\n" }
+
+  // If replies were answered, a forged sender could set two servers trading errors forever.
+  if datagram.strip_prefix(tag) is some(rest) and reads_as_reply(rest) { return none }
+  body = answer(zones, verb, words[2..]) catch refusal { "error {refusal.code}\n" }
   reply = "{tag} {body}"
   if reply.size <= max_growth * datagram.size { return reply }
   "{tag} pad {reply.size.ceil_div(max_growth)}\n"

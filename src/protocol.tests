@@ -104,8 +104,40 @@ test "a bad request is told what's wrong with it" {
   expect ask("1 local Europe/Paris -9223372036854775808") == "1 error out-of-range\n"
 }
 
-test "a datagram that isn't a request gets no reply" {
-  expect ask(each("", "1", "1 error bad-request\n", "GET / HTTP/1.1", "? local UTC 0")) is none
+test "a mistyped command is told so, and can then be asked as it was meant" {
+  expect ask_sample("1 nxet Europe/Paris 1806039000 mon-fri 22:00 1") == "1 error unknown-command\n"
+  expect ask_sample("1 next Europe/Paris 1806039000 mon-fri 22:00 1")
+    == "1 due\n1806094800 2027-03-26T22:00:00 3600 CET std\nmore\n"
+}
+
+test "a command is matched exactly" {
+  expect ask("Hall2 {each("LOCAL ", "loc ", "local")}Europe/Paris 1800000000")
+    == "Hall2 error unknown-command\n"
+}
+
+test "the command is judged before anything that follows it" {
+  expect ask(each("3 météo Nowhere soon", "3 Europe/Paris 1800000000", " 3\tx local UTC 0\r\n"))
+    == "3 error unknown-command\n"
+  expect ask("GET / HTTP/1.1") == "GET error unknown-command\n"
+}
+
+test "a wrong command that's too short for its error is told to pad" {
+  expect reply_to(sample_zones(), "5 time".pad_end(each(6, 7))) == "5 pad 8\n"
+  expect reply_to(sample_zones(), "5 time".pad_end(8)) == "5 error unknown-command\n"
+  expect reply_to(sample_zones(), "5 t") == "5 pad 8\n"
+}
+
+test "a reply's word is a wrong command like any other" {
+  verb = each("ok", "unique", "repeated", "skipped", "due", "pad", "error")
+  request = "Hall2 {verb} Europe/Paris 1800000000{each("", "\n", "\r\n")}"
+  expect reply_to(sample_zones(), request) == "Hall2 error unknown-command\n"
+  expect ask("1 {verb}{each("", " 8", " bad-request\n")}") == "1 error unknown-command\n"
+}
+
+test "a datagram that isn't text, or doesn't begin with a tag, gets no reply" {
+  expect ask(each("", "1", "? local UTC 0", "a-b time", "abcdefghijklmnopq time")) is none
+  expect reply_to(sample_zones(), "") is none
+  expect reply_to(sample_zones(), concat(["6 time", [u8(0xff)], " ".repeat(each(0, 293))])) is none
   expect ask("{"x".repeat(17)} local Europe/Paris 0") is none
   expect reply_to(sample_zones(), [0xff, ' ', 'l']) is none
 }
@@ -130,6 +162,29 @@ test "no reply is taken for a request" {
       "next next Europe/Paris 0 daily 06:30 0",
     ),
   ) else panic("a request is answered")
+  expect reply_to(sample_zones(), reply) is none
+}
+
+test "no kind of answer or error is itself answered" {
+  tag = each("1", "local", "error", "abcdefghijklmnop")
+  request = each(
+    "local Europe/Paris 0 1",
+    "local Europe/Paris 0 20",
+    "utc Europe/Paris 2027-01-15T09:00:00",
+    "utc Europe/Paris 2027-07-15T09:00:00",
+    "utc Europe/Paris 2027-10-31T02:30:00",
+    "utc Europe/Paris 2027-03-28T02:30:00",
+    "next Europe/Paris 0 daily 06:30",
+    "next Europe/Paris 253402297199 daily 06:30",
+    "local",
+    "nxet",
+    "local Mars 0",
+    "next Europe/Paris 0 x x",
+    "local Europe/Paris x",
+    "local Europe/Paris 0 x",
+    "local Europe/Paris 999999999999",
+  )
+  reply = ask("{tag} {request}") else panic("a request is answered")
   expect reply_to(sample_zones(), reply) is none
 }
 
