@@ -55,7 +55,7 @@ three times its request's size, since a sender's address can be forged.
 | | `TAG error CODE` | nothing |
 
 - TAG is 1 to 16 letters and digits of your choice. If the word after it isn't exactly `local`, `utc`
-  or `next`, the error is `unknown-command`, whatever follows.
+  or `next`, the error is `unknown-command`, whatever follows. A tag alone is a `bad-request`.
 - INSTANT is in Unix seconds. LOCAL is written as `2027-03-28T02:30:00`, in the years 0000 to 9999.
 - SETTING is the offset in seconds ahead of universal time, the abbreviation, and `std` or `dst`.
 - Each change or instant is a line of the form `INSTANT SETTING`. Every line ends with a line feed.
@@ -69,6 +69,7 @@ Asking again won't help with these datagrams, which never get a reply:
 - One that's empty or over 1200 bytes, isn't UTF-8, or doesn't begin with a tag.
 - One that begins and ends as a reply does, down to its last line feed, or two servers could be set
   answering each other forever. A request that ends in padding is never taken for a reply.
+- A tag alone that's too short even to be told to pad: a datagram of 1 or 2 bytes, or just a tag of 3.
 
 ### Schedules
 `next` lists a schedule's firings strictly after INSTANT, earliest first. Each is a line of the form

@@ -148,15 +148,18 @@ fn answer_next(zones: Zones, arguments: [Str]) -> Text fails Refusal {
   list_firings(zone, alarm, after, count)
 }
 
-fn answer(zones: Zones, verb: Str, arguments: [Str]) -> Text fails Refusal {
-  spec expected = answer_text(zones, verb, arguments)
+// Answers the words that follow a request's tag.
+fn answer(zones: Zones, words: [Str]) -> Text fails Refusal {
+  spec expected = answer_text(zones, words)
   claim if succeeds { result == expected }
   claim if fails refusal { expected == "error " + refusal.code + "\n" }
 
   // With a tag of 16 bytes and a space, that makes 900, which a request of 300 bytes allows.
   claim if succeeds { result.size <= 883 }
 
+  [verb, ..] = words else fail :bad_request
   command = Command.from_name(verb) else fail :unknown_command
+  arguments = words[1..]
   if command is :next { return answer_next(zones, arguments) }
   [name, _, ..] = arguments else fail :bad_request
   zone = (zones.get(name) else fail :unknown_zone).value
@@ -185,7 +188,7 @@ fn reads_as_reply(rest: [u8]) -> Bool {
   }
 }
 
-// Returns none unless the datagram is text that begins with a tag, and isn't itself a reply.
+// Returns none if the datagram isn't text that begins with a tag, or if a reply could feed a flood.
 pub fn reply_to(zones: Zones, datagram: [u8]) -> Text? {
   claim never panics
   claim terminates
@@ -208,15 +211,18 @@ pub fn reply_to(zones: Zones, datagram: [u8]) -> Text? {
   }
 
   words = (try datagram.utf8()).words().list()
-  [tag, verb, ..] = words[..] else return none
+  [tag, ..] = words[..] else return none
   if not is_tag(tag) { return none }
 
   // If replies were answered, a forged sender could set two servers trading errors forever.
   if datagram.strip_prefix(tag) is some(rest) and reads_as_reply(rest) { return none }
-  body = answer(zones, verb, words[2..]) catch refusal { "error {refusal.code}\n" }
+  body = answer(zones, words[1..]) catch refusal { "error {refusal.code}\n" }
   reply = "{tag} {body}"
   if reply.size <= max_growth * datagram.size { return reply }
-  "{tag} pad {reply.size.ceil_div(max_growth)}\n"
+
+  // A tag alone can be too short even for this.
+  advice = "{tag} pad {reply.size.ceil_div(max_growth)}\n"
+  if advice.size <= max_growth * datagram.size { advice } else { none }
 }
 
 // Whatever local time a caller is given, asking for it back lists the instant that it began with.

@@ -134,8 +134,22 @@ test "a reply's word is a wrong command like any other" {
   expect ask("1 {verb}{each("", " 8", " bad-request\n")}") == "1 error unknown-command\n"
 }
 
+test "a tag alone is a bad request, as a command alone is" {
+  expect ask(each("4", " 4\r\n", "4 local")) == "4 error bad-request\n"
+  expect ask("local") == "local error bad-request\n"
+  expect reply_to(sample_zones(), "4".pad_end(each(3..7))) == "4 pad 7\n"
+  expect reply_to(sample_zones(), "4".pad_end(7)) == "4 error bad-request\n"
+}
+
+test "a tag alone gets no reply only if `pad` would be over three times its size" {
+  expect reply_to(sample_zones(), each("4", "4 ", " 4", "4\n", "42", "421")) is none
+  expect reply_to(sample_zones(), "42\n") == "42 pad 7\n"
+  expect reply_to(sample_zones(), "421\n") == "421 pad 8\n"
+  expect reply_to(sample_zones(), "4210") == "4210 pad 8\n"
+}
+
 test "a datagram that isn't text, or doesn't begin with a tag, gets no reply" {
-  expect ask(each("", "1", "? local UTC 0", "a-b time", "abcdefghijklmnopq time")) is none
+  expect ask(each("", "?", "? local UTC 0", "a-b time", "abcdefghijklmnopq time")) is none
   expect reply_to(sample_zones(), "") is none
   expect reply_to(sample_zones(), concat(["6 time", [u8(0xff)], " ".repeat(each(0, 293))])) is none
   expect ask("{"x".repeat(17)} local Europe/Paris 0") is none

@@ -3,11 +3,12 @@
 part of protocol
 
 spec fn is_request(words: [Str]) -> Bool {
-  words.size >= 2
+  words.size >= 1
     and words[0].size <= 16
     and (every byte in words[0].bytes { byte is '0'..='9' | 'A'..='Z' | 'a'..='z' })
-    and (words[1] == "local" or words[1] == "utc" or words[1] == "next")
 }
+
+spec fn is_command(word: Str) -> Bool { word == "local" or word == "utc" or word == "next" }
 
 spec fn setting_text(setting: Setting) -> [u8] {
   signed_decimal(setting.offset)
@@ -83,7 +84,11 @@ spec fn next_text(zones: Zones, arguments: [Str]) -> [u8] {
 }
 
 // What follows the tag in the reply to a request that's long enough.
-spec fn answer_text(zones: Zones, verb: Str, arguments: [Str]) -> [u8] {
+spec fn answer_text(zones: Zones, words: [Str]) -> [u8] {
+  if words.size == 0 { return "error bad-request\n" }
+  verb = words[0]
+  arguments = words[1..]
+  if not is_command(verb) { return "error unknown-command\n" }
   if verb == "next" { return next_text(zones, arguments) }
   is_local = verb == "local"
   if arguments.size < 2 { return "error bad-request\n" }
@@ -104,5 +109,5 @@ spec fn answer_text(zones: Zones, verb: Str, arguments: [Str]) -> [u8] {
 spec fn full_reply(zones: Zones, words: [Str]) -> [u8] {
   require is_request(words)
 
-  words[0] + " " + answer_text(zones, words[1], words[2..])
+  words[0] + " " + answer_text(zones, words[1..])
 }
