@@ -124,10 +124,14 @@ bytes that are handed to the socket, these are proved for every file that's acce
   one the clocks show a wanted time or, with `jump`, have just jumped over one.
 - **DAYS and TIMES** are read if, and only if, they're written as above, and each item picks the
   dates that its row says.
-- **Every request gets its reply,** as src/wire.stet spells it out, errors included. A request of
-  300 bytes is never told to pad, and no reply is over 900 bytes.
+- **Every request gets its reply,** as src/wire.stet spells it out, errors included. Only the
+  datagrams listed above get none. A request of 300 bytes is never told to pad, and no reply is over
+  900 bytes.
+- **A wrong command** is never carried out. If it's padded with spaces to 300 bytes, it always gets
+  `unknown-command` under its own tag, and a tag alone gets `bad-request`.
 - **No floods.** A datagram gets at most one reply, sent to its sender and at most three times its
-  size. No reply would itself be answered, and working one out never panics.
+  size. This server would answer none of its own replies, and working one out never panics. That
+  doesn't rule out a loop with another service that answers anything with plain words (see NOTES.md).
 
 For any text at all, it's proved that compiling it ends without a panic, if memory lasts. Either
 every zone and link that was read is served, or the file is refused with the number of one of its

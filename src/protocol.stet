@@ -174,6 +174,8 @@ fn answer(zones: Zones, words: [Str]) -> Text fails Refusal {
 // Whether what follows a tag begins and ends as it does in a reply. The first word alone doesn't
 // settle that, since a caller may well type `due` for `next`.
 fn reads_as_reply(rest: [u8]) -> Bool {
+  claim result == is_rest_of_reply(rest)
+
   lines = rest.strip_suffix("\n") else return false
   if lines.starts_with(" ok ") or lines.starts_with(" due\n") {
     lines.ends_with("\nmore") or lines.ends_with("\nend")
@@ -184,7 +186,9 @@ fn reads_as_reply(rest: [u8]) -> Bool {
   } else if lines.strip_prefix(" error ") is some(code) {
     Refusal.all.any(refusal => refusal.code.bytes == code)
   } else {
-    lines.strip_prefix(" pad ") is some(size) and size.to_int() is not none
+    lines.strip_prefix(" pad ") is some(size)
+      and not size.is_empty()
+      and size.all(byte => byte.is_digit())
   }
 }
 
@@ -194,20 +198,23 @@ pub fn reply_to(zones: Zones, datagram: [u8]) -> Text? {
   claim terminates
   claim if result is some(reply) { reply.size <= 3 * datagram.size and reply.size <= 900 }
 
-  // Every request is answered, and nothing else is.
-  claim (result is not none) == (datagram.utf8() is some(text) and is_request(text.words().list()))
+  // Every request is answered, unless it reads as a reply or no reply would fit. Nothing else is.
+  claim (result is not none)
+    == (datagram.utf8() is some(text)
+      and is_request(text.words().list())
+      and not is_reply(datagram, text.words().list()[0])
+      and reply_text(zones, text.words().list(), datagram.size).size <= 3 * datagram.size)
+
+  // Neither exception ever applies to a request with a command.
+  claim if datagram.utf8() is some(text) {
+    words = text.words().list()
+    if is_request(words) and words.size >= 2 and is_command(words[1]) { result is not none }
+  }
 
   // It gets its whole answer, or else the least size that will do, which is never over 300.
   claim if result is some(reply) and datagram.utf8() is some(text) {
     words = text.words().list()
-    full = full_reply(zones, words)
-    full.size <= 900
-      and reply
-        == if full.size <= 3 * datagram.size {
-          full
-        } else {
-          words[0] + " pad " + signed_decimal(full.size.ceil_div(3)) + "\n"
-        }
+    full_reply(zones, words).size <= 900 and reply == reply_text(zones, words, datagram.size)
   }
 
   words = (try datagram.utf8()).words().list()
@@ -215,7 +222,12 @@ pub fn reply_to(zones: Zones, datagram: [u8]) -> Text? {
   if not is_tag(tag) { return none }
 
   // If replies were answered, a forged sender could set two servers trading errors forever.
-  if datagram.strip_prefix(tag) is some(rest) and reads_as_reply(rest) { return none }
+  if datagram.strip_prefix(tag) is some(rest) and reads_as_reply(rest) {
+    prove datagram == tag + " " + rest[1..]
+    proof second_word_begins(tag, rest[1..])
+    return none
+  }
+
   body = answer(zones, words[1..]) catch refusal { "error {refusal.code}\n" }
   reply = "{tag} {body}"
   if reply.size <= max_growth * datagram.size { return reply }
@@ -253,6 +265,21 @@ pub proof fn a_round_trip_keeps_the_second(
   instant_is_listed(home[0] + " ", zones[name].value, instant, local)
 }
 
+// A caller that pads its request is told what's wrong, whatever it has put in place of a command.
+pub proof fn a_wrong_command_is_reported(zones: Zones, request: Str) {
+  spec words = request.words().list()
+
+  require request.size >= 300 and request.bytes.ends_with(" ") and is_request(words)
+
+  claim if words.size == 1 {
+    reply_to(zones, request) is some(reply) and reply == words[0] + " error bad-request\n"
+  }
+
+  claim if words.size > 1 and not is_command(words[1]) {
+    reply_to(zones, request) is some(reply) and reply == words[0] + " error unknown-command\n"
+  }
+}
+
 // So a forged sender can't set two servers answering each other forever.
 pub proof fn no_reply_is_answered(zones: Zones, other_zones: Zones, datagram: Str) {
   claim if reply_to(zones, datagram) is some(reply) { reply_to(other_zones, reply) is none }
@@ -260,7 +287,8 @@ pub proof fn no_reply_is_answered(zones: Zones, other_zones: Zones, datagram: St
   if reply_to(zones, datagram) is some(reply) {
     words = datagram.words().list()
     body = reply.bytes[words[0].size + 1..]
-    prove reply == words[0] + " " + body and begins_with_no_command(body)
-    second_word_begins(words[0], body)
+    answer_reads_as_reply(zones, words[1..])
+    prove reply == words[0] + " " + body and is_rest_of_reply(" " + body)
+    tag_is_first_word(words[0], body)
   }
 }
