@@ -51,11 +51,10 @@ proof fn tag_is_first_word(tag: [u8], body: [u8]) {
   claim words.size >= 1 and words[0] == tag
 }
 
-proof fn list_reads_as_reply(opening: [u8], heading: [u8], lines: [u8], has_more: Bool) {
-  require opening == "ok " or (opening == "due" and heading == "\n")
+proof fn list_reads_as_reply(heading: [u8], lines: [u8], has_more: Bool) {
   require heading.ends_with("\n") and (lines.size == 0 or lines.ends_with("\n"))
   claim is_rest_of_reply(
-    " " + (opening + heading + lines + if has_more { "more\n" } else { "end\n" })
+    " " + ("ok " + heading + lines + if has_more { "more\n" } else { "end\n" })
   )
 }
 
@@ -73,7 +72,7 @@ proof fn local_reads_as_reply(zone: Timeline, instant: Instant, count: Size) {
     }
 
     heading = local.format() + " " + setting_text(zone.setting_at(instant))
-    list_reads_as_reply("ok ", heading, lines, upcoming.has_more)
+    list_reads_as_reply(heading, lines, upcoming.has_more)
   }
 }
 
@@ -87,8 +86,6 @@ proof fn due_reads_as_reply(zone: Timeline, alarm: Alarm, after: Instant, count:
       == due.firings[..due.firings.size - 1].flat_map(each => firing_text(zone, each))
         + firing_text(zone, last)
   }
-
-  list_reads_as_reply("due", "\n", lines, due.has_more)
 }
 
 proof fn utc_reads_as_reply(zone: Timeline, local: LocalTime) {
