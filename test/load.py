@@ -39,6 +39,13 @@ def check_schedule_that_never_fires():
     assert Client().ask(f"next Monthly -62167219200 {'1,' * 500}1 {times} 14 drop") == [["due"], ["end"]]
 
 
+def check_wrong_commands():
+    client = Client()
+    for request in "x" * 1198, "x " * 599, "error " + "x" * 1191 + "\n":
+        assert client.ask(request) == [["error", "unknown-command"]]
+    assert client.ask(" " * 1198) == [["error", "bad-request"]]
+
+
 def check_noise():
     client, rng = Client(), random.Random(0)
     with socket.socket(type=socket.SOCK_DGRAM) as stranger:
@@ -54,6 +61,7 @@ pathlib.Path("rules.txt").write_text(RULES)
 with server("rules.txt"):
     check_paging()
     check_schedule_that_never_fires()
+    check_wrong_commands()
     check_noise()
     with concurrent.futures.ThreadPoolExecutor(40) as pool:
         list(pool.map(check_round_trips, range(40)))
