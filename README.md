@@ -102,8 +102,10 @@ Too few or too many words is `bad-request`. Otherwise the leftmost bad word deci
 bad IF_SKIPPED or IF_REPEATED is `bad-request`.
 
 ## What's proved, and what's tested
-Reading the file's text into `Rule`, `Zone` and `Link` lines is only tested. From those lines to the
-bytes that are handed to the socket, these are proved for every file that's accepted:
+The proofs begin once the file's text has been read into `Rule`, `Zone` and `Link` lines, and a
+datagram has been received. They end when its reply is handed to the socket. They don't cover time:
+a request that takes 10 s of processor time is dropped with no reply, which we've seen only with
+made-up rules. Within those bounds, these are proved for every file that's accepted:
 - **The rules are followed.** Each rule takes effect once in each of its years, at the time that it
   gives on its own clock, in order. At every instant, a zone has the offset and the daylight flag of
   the line and the rule that are then in force, and a link has its target's. src/meaning.stet says
@@ -115,9 +117,8 @@ bytes that are handed to the socket, these are proved for every file that's acce
 - **Repeated and skipped times.** A local time gives exactly the instants at which it occurs,
   earliest first. It's reported as skipped only if there are none, and with a change that jumps over
   it.
-- **Upcoming changes** are in order, and are exactly the seconds in which the setting becomes
-  another, up to the last that's listed. `end` means that there are no others, to a day after the
-  end of 9999.
+- **Upcoming changes** are in order. Each really changes the setting, and none is left out before the
+  last that's listed. `end` means that there are no others, to a day after the end of 9999.
 - **A schedule's firings** are in order, and are exactly the seconds after INSTANT that "Schedules"
   describes, up to the last that's listed. `more` comes only after COUNT of them, with another to
   follow, and `end` means that there are no others. So they don't depend on when you ask. At each
@@ -125,17 +126,19 @@ bytes that are handed to the socket, these are proved for every file that's acce
 - **DAYS and TIMES** are read if, and only if, they're written as above, and each item picks the
   dates that its row says.
 - **Every request gets its reply,** as src/wire.stet spells it out, errors included. Only the
-  datagrams listed above get none. A request of 300 bytes is never told to pad, and no reply is over
-  900 bytes.
+  datagrams listed under "The protocol" get none. A request of 300 bytes is never told to pad, and no
+  reply is over 900 bytes.
 - **A wrong command** is never carried out. If it's padded with spaces to 300 bytes, it always gets
   `unknown-command` under its own tag, and a tag alone gets `bad-request`.
-- **No floods.** A datagram gets at most one reply, sent to its sender and at most three times its
-  size. This server would answer none of its own replies, and working one out never panics. That
-  doesn't rule out a loop with another service that answers anything with plain words (see NOTES.md).
+- **No floods, in part.** A datagram gets at most one reply, sent to its sender and at most three
+  times its size, and the server never answers one of its own replies. But one forged datagram can
+  still start an endless exchange with another service, such as UDP daytime (see NOTES.md).
+- **No datagram causes a panic** while its reply is worked out.
 
-For any text at all, it's proved that compiling it ends without a panic, if memory lasts. Either
-every zone and link that was read is served, or the file is refused with the number of one of its
-lines. A file that ends partway through a line, or has a zero byte, is never compiled.
+Whatever text a rules file holds, it's proved that compiling it ends without a panic, if memory lasts.
+Either every zone and link that was read is served, or the file is refused with the number of one of
+its lines. A file that ends partway through a line, or has a zero byte, is never served. But one
+that's cut off between two lines may be, and can then give wrong times.
 
 These are only tested:
 - Reading each line and field, how an abbreviation is put together from a format, and the day on
@@ -145,7 +148,9 @@ These are only tested:
 - How long a request takes. With the world's rules, the slowest `next` that we could make takes about
   0.1 ms. If made-up rules skip all of a schedule's times, `drop` searches to the end of 9999 while
   other callers wait. That took 0.15 s with a skip in every month, and 3.5 s with one on most days.
-- Receiving datagrams and passing them on, starting, stopping and the exit codes.
+  With five on most days, it reached the limit of 10 s.
+- Receiving datagrams and passing them on, including the limit of 1200 bytes.
+- Starting, stopping and the exit codes.
 
 The tests also compare the replies with two clocks that tick through drawn rules, one for years of
 rules and one for zones of several lines, and compare `next` with a controller that asks `utc` about
