@@ -35,3 +35,43 @@ No bug was found on input that a real user could have. All of this was tried on 
    caller was answered only after those 10 s. With H of 2 alone, it's answered in 2.5 s. README.md
    named the wait but promised a reply, and now gives the limit. This isn't counted as a bug, since it
    took 3,360 clock changes a year.
+
+## 2027-01-06, at deddb18
+No bug was found. This review looked where the one above didn't, again on the built server:
+- 14,000 slips of one character in a hand-written rules file, and 6,000 real zones with a line lost,
+  doubled or moved, against `zic`. Where both took the file, they differed only on `0d`, as above.
+- 8,000 real zones given a new offset or new rules on the night of a clock change, some across the
+  date line. `zic` differed on 261, each time with a rule that's due as its line ends or shortly
+  before, which NOTES.md covers.
+- Every change of all 447 real zones to the year 9999, 2.1 million in all. All matched zoneinfo.
+- Paging through 1,000 drawn zones with changes at the calendar's ends, getting round `out-of-range`
+  as README.md says to. No change was lost.
+- 39 restarts by SIGKILL, SIGTERM and SIGINT, while 8 callers each paged through 210,000 firings.
+  None was lost or came twice.
+- Four floods of over 40 s: of `next`, of noise, of oversized datagrams, and from senders that each
+  vanish at once. Memory didn't grow, and the server kept answering and stopped cleanly.
+- 10,700 of the costliest schedules, across every real zone. The slowest reply took under 1 ms.
+- Names that are keywords or aren't ASCII, the wrong kind of file, odd addresses to listen on, closed
+  standard streams, and README.md's own example.
+
+Listening on every interface wasn't tried, since the review kept to the loopback address.
+
+### More gaps for the owner to decide, worst first
+The three above are still open.
+1. **An UNTIL that's repeated by mistake can be served, and give wrong times with no warning.** Here
+   the second line was copied from the first, and should have ended at `2016 May 1 2:30`:
+
+       Zone Caracas -4:00 - %z 2007 Dec 9 3:00
+                    -4:30 - %z 2007 Dec 9 3:00
+                    -4:00 - %z
+
+   `1 local Caracas 1262304000` gives `2009-12-31T20:00:00 -14400 -04 std`, where 19:30 was meant.
+   `zic` refuses line 2, as not ending after the line before it. This isn't counted as a bug under
+   rule 5 in NOTES.md, since the clocks go back, so the line can fairly be read as lasting half an
+   hour. NOTES.md doesn't name this difference from `zic`.
+2. **An offset with a plus sign is refused, with a message that points elsewhere.**
+   `Zone A +5:30 - IST` gets `'+5:30' isn't an offset of under 24 hours`. `zic` takes it, though
+   `man zic` doesn't promise to. It isn't in NOTES.md's list of what's refused.
+3. **Each zone whose rules run to `max` costs about 260 KB.** Adding 10,000 lines such as
+   `Zone Site/1 1:00 EU CE%sT` to zones.txt made the server take 2.6 GB, and 23 s to start. As `Link`
+   lines they took 6 MB and 0.02 s. README.md gives only the cost of the world's rules.
