@@ -35,6 +35,12 @@ test "the server says that a command is wrong, and doesn't answer if that comes 
   })
 }
 
+// Each of these services answers any datagram, so it would answer a reply too.
+test "the server doesn't answer a daytime service, an error or a prompt" {
+  said = each("Wed Jan  6 15:25:42 2027\r\n", "ERROR\r\n", "Unknown command\r\n> ")
+  with_server(() => { expect ask("service", said) == "" })
+}
+
 test "callers that ask at once each get their own answer" {
   with_server(() => {
     replies = simulate(
