@@ -280,6 +280,17 @@ pub proof fn a_wrong_command_is_reported(zones: Zones, request: Str) {
   }
 }
 
+// Another service's words don't keep an exchange going, unless they hold a command or are padded as
+// a caller's are.
+pub proof fn only_a_command_or_padding_is_answered(zones: Zones, datagram: [u8]) {
+  claim if reply_to(zones, datagram) is not none {
+    (datagram.size >= 300 and datagram[datagram.size - 1] == ' ')
+      or (datagram.utf8() is some(text)
+        and text.words().list().get(1) is some(verb)
+        and is_command(verb))
+  }
+}
+
 // So a forged sender can't set two servers answering each other forever.
 pub proof fn no_reply_is_answered(zones: Zones, other_zones: Zones, datagram: Str) {
   claim if reply_to(zones, datagram) is some(reply) { reply_to(other_zones, reply) is none }
