@@ -1,16 +1,5 @@
 # Notes
 
-## Open questions
-- Is it right that two kinds of datagram get no reply, though the ticket for `unknown-command` gives
-  them one? Answering them would break rule 6, so we kept the rule.
-  - One that's written as the server's own replies are. Each reply begins with a good tag and a word
-    that isn't a command, so one forged datagram would set two servers trading errors forever.
-  - A tag alone that's so short that even `TAG pad SIZE` is over three times its size.
-- Should `unknown-command` be rationed for each sender? Some other service that answers any datagram
-  with plain words, as UDP daytime does with `Wed Jan  6 ...`, reads just like a caller who keeps
-  mistyping. So a datagram forged from its address sets the two trading datagrams until one is lost.
-  That's a gap in rule 6, but closing it takes state, and a limit past which a real caller isn't told.
-
 ## Rules that must always hold
 1. The local time and offset that I'm given are the ones that the supplied rules say.
 2. If I convert an instant to local time and back, the answer includes the second I started with.
@@ -19,18 +8,17 @@
 4. Upcoming changes come in order, and none is left out or made up.
 5. A rules file with a mistake in it is refused at the start, and never served in part.
 6. No datagram can stop the server, or use it to flood someone else. So no reply is over three times
-   its request's size, and the server never answers one of its own replies.
+   its request's size, and the server never answers one of its own replies. A datagram with no good
+   command is answered only if it has at least 300 bytes and ends in a space.
 7. My schedule's firings don't depend on when I ask. If I ask again from any second, even after a
    restart in a repeated hour, I get exactly the firings after it, in order, with none lost and none
    twice.
 8. Every firing is at a local time that I asked for, or at the jump over one.
-9. If I mistype a command, it's never carried out as some other command, and I'm told so under my own
-   tag, unless that would break rule 6.
+9. If I mistype a command, it's never carried out as some other command. If I pad as rule 6 says, I'm
+   always told so, under my own tag.
 
 ## Other rules
 - Zone names are matched exactly, including their case.
-- A reply's word, such as `due` or `error`, is an `unknown-command` like any other, unless the
-  datagram both begins and ends as such a reply does. One that ends in padding never does.
 - A new abbreviation or daylight flag is a change, even if the offset stays the same.
 - There are no leap seconds, so 23:59:60 is a `bad-time`.
 - An instant is `out-of-range` if its local year isn't from 0000 to 9999. A number too large for 64

@@ -67,9 +67,17 @@ three times its request's size, since a sender's address can be forged.
 
 Asking again won't help with these datagrams, which never get a reply:
 - One that's empty or over 1200 bytes, isn't UTF-8, or doesn't begin with a tag.
-- One that begins and ends as a reply does, down to its last line feed, or two servers could be set
-  answering each other forever. A request that ends in padding is never taken for a reply.
-- A tag alone that's too short even to be told to pad: a datagram of 1 or 2 bytes, or just a tag of 3.
+- A wrong command or a tag alone, unless the datagram has at least 300 bytes and ends in a space. It
+  isn't even told to pad, since it may be another service's answer to one of our replies.
+
+**To be sure of being told of a wrong command,** add one space to your request, and then more until
+it has 300 bytes. Put nothing after them, not even a line feed, and stay within 1200 bytes.
+
+One forged datagram can still start an endless exchange with a service that answers our replies with
+what reads as a request. That's text which begins with a tag, and either has `local`, `utc` or `next`
+as its second word, as `No local user` does, or has 300 to 1200 bytes and ends in a space, as a long
+help text with a prompt or a record of fixed width might. UDP daytime, echo and another copy of this
+server do neither.
 
 ### Schedules
 `next` lists a schedule's firings strictly after INSTANT, earliest first. Each is a line of the form
@@ -128,11 +136,12 @@ made-up rules. Within those bounds, these are proved for every file that's accep
 - **Every request gets its reply,** as src/wire.stet spells it out, errors included. Only the
   datagrams listed under "The protocol" get none. A request of 300 bytes is never told to pad, and no
   reply is over 900 bytes.
-- **A wrong command** is never carried out. If it's padded with spaces to 300 bytes, it always gets
-  `unknown-command` under its own tag, and a tag alone gets `bad-request`.
+- **A wrong command** is never carried out. If it has at least 300 bytes and ends in a space, it
+  always gets `unknown-command` under its own tag, and a tag alone gets `bad-request`. Otherwise
+  neither gets a reply.
 - **No floods, in part.** A datagram gets at most one reply, sent to its sender and at most three
-  times its size, and the server never answers one of its own replies. But one forged datagram can
-  still start an endless exchange with another service, such as UDP daytime (see NOTES.md).
+  times its size, and the server never answers one of its own replies. "The protocol" says which
+  other services could still keep an exchange going.
 - **No datagram causes a panic** while its reply is worked out.
 
 Whatever text a rules file holds, it's proved that compiling it ends without a panic, if memory lasts.

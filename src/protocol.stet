@@ -15,6 +15,9 @@ const max_tag_size = 16
 // A sender's address can be forged, so a reply is at most this many times its request's size.
 const max_growth = 3
 
+// Callers pad their requests with spaces to this many bytes.
+const padded_size = 300
+
 // How many upcoming changes a caller asks for. Twenty always fit in one datagram.
 type Count = Int where 0 <= it <= 20
 const default_count = 2
@@ -171,26 +174,11 @@ fn answer(zones: Zones, words: [Str]) -> Text fails Refusal {
   }
 }
 
-// Whether what follows a tag begins and ends as it does in a reply. The first word alone doesn't
-// settle that, since a caller may well type `due` for `next`.
-fn reads_as_reply(rest: [u8]) -> Bool {
-  claim result == is_rest_of_reply(rest)
-
-  lines = rest.strip_suffix("\n") else return false
-  if lines.starts_with(" ok ") or lines.starts_with(" due\n") {
-    lines.ends_with("\nmore") or lines.ends_with("\nend")
-  } else if lines.starts_with(" unique\n")
-      or lines.starts_with(" repeated\n")
-      or lines.starts_with(" skipped ") {
-    lines.ends_with(" std") or lines.ends_with(" dst")
-  } else if lines.strip_prefix(" error ") is some(code) {
-    Refusal.all.any(refusal => refusal.code.bytes == code)
-  } else {
-    lines.strip_prefix(" pad ") is some(size)
-      and not size.is_empty()
-      and size.all(byte => byte.is_digit())
-  }
+fn has_command(words: [Str]) -> Bool {
+  words.get(1) is some(verb) and Command.from_name(verb) is not none
 }
+
+fn is_padded(datagram: [u8]) -> Bool { datagram.size >= padded_size and datagram.ends_with(" ") }
 
 // Returns none if the datagram isn't text that begins with a tag, or if a reply could feed a flood.
 pub fn reply_to(zones: Zones, datagram: [u8]) -> Text? {
@@ -198,18 +186,9 @@ pub fn reply_to(zones: Zones, datagram: [u8]) -> Text? {
   claim terminates
   claim if result is some(reply) { reply.size <= 3 * datagram.size and reply.size <= 900 }
 
-  // Every request is answered, unless it reads as a reply or no reply would fit. Nothing else is.
+  // Every request is answered if it has a command or is padded. Nothing else is.
   claim (result is not none)
-    == (datagram.utf8() is some(text)
-      and is_request(text.words().list())
-      and not is_reply(datagram, text.words().list()[0])
-      and reply_text(zones, text.words().list(), datagram.size).size <= 3 * datagram.size)
-
-  // Neither exception ever applies to a request with a command.
-  claim if datagram.utf8() is some(text) {
-    words = text.words().list()
-    if is_request(words) and words.size >= 2 and is_command(words[1]) { result is not none }
-  }
+    == (datagram.utf8() is some(text) and is_owed_a_reply(datagram, text.words().list()))
 
   // It gets its whole answer, or else the least size that will do, which is never over 300.
   claim if result is some(reply) and datagram.utf8() is some(text) {
@@ -221,20 +200,14 @@ pub fn reply_to(zones: Zones, datagram: [u8]) -> Text? {
   [tag, ..] = words[..] else return none
   if not is_tag(tag) { return none }
 
-  // If replies were answered, a forged sender could set two servers trading errors forever.
-  if datagram.strip_prefix(tag) is some(rest) and reads_as_reply(rest) {
-    prove datagram == tag + " " + rest[1..]
-    proof second_word_begins(tag, rest[1..])
-    return none
-  }
+  // Anything else may be a reply, from a server like this one or from some other service. If it
+  // were answered, a forged sender could set the two trading errors forever.
+  if not has_command(words) and not is_padded(datagram) { return none }
 
   body = answer(zones, words[1..]) catch refusal { "error {refusal.code}\n" }
   reply = "{tag} {body}"
   if reply.size <= max_growth * datagram.size { return reply }
-
-  // A tag alone can be too short even for this.
-  advice = "{tag} pad {reply.size.ceil_div(max_growth)}\n"
-  if advice.size <= max_growth * datagram.size { advice } else { none }
+  "{tag} pad {reply.size.ceil_div(max_growth)}\n"
 }
 
 // Whatever local time a caller is given, asking for it back lists the instant that it began with.
@@ -298,8 +271,8 @@ pub proof fn no_reply_is_answered(zones: Zones, other_zones: Zones, datagram: St
   if reply_to(zones, datagram) is some(reply) {
     words = datagram.words().list()
     body = reply.bytes[words[0].size + 1..]
-    answer_reads_as_reply(zones, words[1..])
-    prove reply == words[0] + " " + body and is_rest_of_reply(" " + body)
-    tag_is_first_word(words[0], body)
+    answer_is_no_request(zones, words[1..])
+    prove reply == words[0] + " " + body and is_no_request(body)
+    second_word_begins(words[0], body)
   }
 }

@@ -121,31 +121,38 @@ test "the command is judged before anything that follows it" {
   expect ask("GET / HTTP/1.1") == "GET error unknown-command\n"
 }
 
-test "a wrong command that's too short for its error is told to pad" {
-  expect reply_to(sample_zones(), "5 time".pad_end(each(6, 7))) == "5 pad 8\n"
-  expect reply_to(sample_zones(), "5 time".pad_end(8)) == "5 error unknown-command\n"
-  expect reply_to(sample_zones(), "5 t") == "5 pad 8\n"
+test "a wrong command is answered only if it has 300 bytes and ends in a space" {
+  expect reply_to(sample_zones(), "5 time".pad_end(each(300, 1200))) == "5 error unknown-command\n"
+  expect reply_to(sample_zones(), "5 time".pad_end(each(6, 7, 8, 299))) is none
+  expect reply_to(sample_zones(), "5 time".pad_end(299) + each("\n", "\t", "x", " \n")) is none
+  expect reply_to(sample_zones(), "5 time".pad_start(300)) is none
+  expect reply_to(sample_zones(), "5 t") is none
 }
 
 test "a reply's word is a wrong command like any other" {
   verb = each("ok", "unique", "repeated", "skipped", "due", "pad", "error")
   request = "Hall2 {verb} Europe/Paris 1800000000{each("", "\n", "\r\n")}"
-  expect reply_to(sample_zones(), request) == "Hall2 error unknown-command\n"
+  expect ask(request) == "Hall2 error unknown-command\n"
+  expect reply_to(sample_zones(), request) is none
   expect ask("1 {verb}{each("", " 8", " bad-request\n")}") == "1 error unknown-command\n"
 }
 
 test "a tag alone is a bad request, as a command alone is" {
   expect ask(each("4", " 4\r\n", "4 local")) == "4 error bad-request\n"
   expect ask("local") == "local error bad-request\n"
-  expect reply_to(sample_zones(), "4".pad_end(each(3..7))) == "4 pad 7\n"
-  expect reply_to(sample_zones(), "4".pad_end(7)) == "4 error bad-request\n"
 }
 
-test "a tag alone gets no reply only if `pad` would be over three times its size" {
-  expect reply_to(sample_zones(), each("4", "4 ", " 4", "4\n", "42", "421")) is none
-  expect reply_to(sample_zones(), "42\n") == "42 pad 7\n"
-  expect reply_to(sample_zones(), "421\n") == "421 pad 8\n"
-  expect reply_to(sample_zones(), "4210") == "4210 pad 8\n"
+test "a tag alone gets no reply unless it's padded" {
+  expect reply_to(sample_zones(), "4".pad_end(each(1, 2, 3, 4, 5, 6, 7, 299))) is none
+  for tag in [" 4", "4\n", "42", "421", "42\n", "421\n", "4210", "Hall2", "local"] {
+    expect reply_to(sample_zones(), tag) is none
+  }
+}
+
+test "a good command needs no padding" {
+  zones = compile.compile("Zone UTC 0 - UTC")
+  expect reply_to(zones, "4 local UTC 0") == "4 ok 1970-01-01T00:00:00 0 UTC std\nend\n"
+  expect reply_to(zones, "4 local Nowhere 0") == "4 error unknown-zone\n"
 }
 
 test "a datagram that isn't text, or doesn't begin with a tag, gets no reply" {

@@ -10,6 +10,12 @@ spec fn is_request(words: [Str]) -> Bool {
 
 spec fn is_command(word: Str) -> Bool { word == "local" or word == "utc" or word == "next" }
 
+spec fn is_owed_a_reply(datagram: [u8], words: [Str]) -> Bool {
+  is_request(words)
+    and ((words.size >= 2 and is_command(words[1]))
+      or (datagram.size >= 300 and datagram.ends_with(" ")))
+}
+
 spec fn setting_text(setting: Setting) -> [u8] {
   signed_decimal(setting.offset)
     + " "
@@ -118,27 +124,4 @@ spec fn reply_text(zones: Zones, words: [Str], request_size: Int) -> [u8] {
   full = full_reply(zones, words)
   if full.size <= 3 * request_size { return full }
   words[0] + " pad " + signed_decimal(full.size.ceil_div(3)) + "\n"
-}
-
-spec fn ends_with_setting(text: [u8]) -> Bool {
-  text.ends_with(" std\n") or text.ends_with(" dst\n")
-}
-
-// How each kind of reply begins after its tag, and how it ends.
-spec fn is_rest_of_reply(rest: [u8]) -> Bool {
-  is_list = rest.starts_with(" ok ") or rest.starts_with(" due\n")
-  is_utc = rest.starts_with(" unique\n")
-    or rest.starts_with(" repeated\n")
-    or rest.starts_with(" skipped ")
-  (is_list and (rest.ends_with("\nmore\n") or rest.ends_with("\nend\n")))
-    or (is_utc and ends_with_setting(rest))
-    or (any refusal in Refusal.all { rest == " error " + refusal.code + "\n" })
-    or (rest.starts_with(" pad ")
-      and rest.ends_with("\n")
-      and rest.size > 6
-      and every byte in rest[5..rest.size - 1] { byte is '0'..='9' })
-}
-
-spec fn is_reply(datagram: [u8], tag: [u8]) -> Bool {
-  datagram.starts_with(tag) and is_rest_of_reply(datagram[tag.size..])
 }

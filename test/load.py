@@ -41,7 +41,10 @@ def check_schedule_that_never_fires():
 
 def check_wrong_commands():
     client = Client()
-    for request in "x" * 1198, "x " * 599, "error " + "x" * 1191 + "\n":
+    # A reply to either of these would arrive in place of the next one, with the wrong tag.
+    for unpadded in "x" * 1198, "error " + "x" * 1191 + "\n":
+        client.socket.send(f"0 {unpadded}".encode())
+    for request in "x" * 1197 + " ", "x " * 599, "error " + "x" * 1190 + "\n ":
         assert client.ask(request) == [["error", "unknown-command"]]
     assert client.ask(" " * 1198) == [["error", "bad-request"]]
 
