@@ -168,6 +168,29 @@ test "a zone whose rules are missing or don't fit is refused" {
     == "2: 'E%sT' isn't 1 to 16 letters, digits and signs"
 }
 
+const sample_rules: [u8] = embed "../zones.txt"
+
+fn sample_with(text: Str, replacement: Str) -> Text {
+  sample = source.intact_text(sample_rules)
+  expect sample.count(text) == 1
+  sample.replace(text, replacement)
+}
+
+test "a misspelled name in a rule is refused, since no zone uses it" {
+  expect refusal(sample_with("EU   1996 max - Mar", "Eu 1996 max - Mar"))
+    == "4: no zone uses the rules named Eu"
+}
+
+test "a misspelled name in a zone is reported as missing, though it also leaves a set unused" {
+  expect refusal(sample_with("EU    CE%sT", "Eu CE%sT")) == "10: no rule is named Eu"
+}
+
+test "a set is used if a line names it, even if none of its rules takes effect" {
+  new_york = "Zone America/New_York -5:00  US    E%sT\n"
+  expect refusal(sample_with(new_york, "Zone Old -5:00 US EST 1990\n-5:00 - EST\n")) == "accepted"
+  expect refusal(sample_with(new_york, "")) == "6: no zone uses the rules named US"
+}
+
 test "a link gives a zone another name, wherever it's written" {
   expect history("Link B Z\nLink A B\nZone A 1 - CET") == ["3600 CET"]
 }
