@@ -319,6 +319,11 @@ pub fn compile(text: Str) -> Zones fails Mistake {
     }
   }
 
+  // No rule is lost under a name that no zone has for it.
+  claim if succeeds and source.parse(text) returns parsed {
+    every name, _ in parsed.rule_sets { parsed.is_used(name) }
+  }
+
   // At every instant, a zone has the setting that its lines and rules say, and so do its links.
   claim if succeeds and source.parse(text) returns parsed {
     every name, eras in parsed.zones {

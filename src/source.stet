@@ -62,6 +62,13 @@ pub spec fn Source.is_whole_but(self, open_zone: Text?) -> Bool {
   }
 }
 
+// Whether a line of some zone names this set of rules.
+pub spec fn Source.is_used(self, name: Text) -> Bool {
+  any _, eras in @zones {
+    any era in eras { era.savings == :ruled(name) }
+  }
+}
+
 fn problem(message: Str) -> Problem { Problem { message } }
 
 fn check_exists(schedule: Schedule, year: Year) {
