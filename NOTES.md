@@ -6,7 +6,8 @@
 3. A local time that occurs twice gives me both instants, and I'm told that a time was skipped only
    if it never occurs.
 4. Upcoming changes come in order, and none is left out or made up.
-5. A rules file with a mistake in it is refused at the start, and never served in part.
+5. A rules file with a mistake in it is refused at the start, and never served in part. That
+   includes one with an unused set of rules.
 6. No datagram can stop the server, or use it to flood someone else. So no reply is over three times
    its request's size, and the server never answers one of its own replies. A datagram with no good
    command is answered only if it has at least 300 bytes and ends in a space.
@@ -47,6 +48,8 @@
   - a zone name over 255 bytes, an abbreviation in use that isn't 1 to 16 letters, digits and signs,
     or over 20 changes of one zone in two days. These keep each request and reply in one datagram.
   - quoted fields, fractions of a second, the year `minimum` or Leap lines. tzdata.zi has none.
+- Once every line has been read, a missing set of rules is reported first, then an unused one, and
+  then any other mistake, since a misspelled name may be its cause.
 - Only what a zone comes to use is checked, so `EST/%s` passes in a zone with no daylight time.
 - A rules file needs no end mark, so one that's cut off exactly between two lines can be served
   without the rest.

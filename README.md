@@ -37,7 +37,11 @@ It has the `Rule`, `Zone` and `Link` lines of the IANA time zone database, as `m
 them. zones.txt is a small sample. For the whole world, pass the tzdata.zi in your system's zoneinfo
 folder, which takes about 0.2 s and 45 MB. The file is read once, so restart the server when it
 changes. It has to be UTF-8, and end with a line feed. A mistake in it is reported with its line, and
-the server doesn't start.
+the server doesn't start. These count as mistakes too:
+- A set of rules that no line of any zone names, which is what a misspelled name leaves. So if you
+  remove zones from a file, remove the rules that only they used.
+
+A slip that leaves a well-formed file, such as a wrong month, can't be caught, and gives wrong times.
 
 ## The protocol
 A request is one datagram of up to 1200 bytes, with spaces between its words. If no reply comes, ask
@@ -146,8 +150,8 @@ made-up rules. Within those bounds, these are proved for every file that's accep
 
 Whatever text a rules file holds, it's proved that compiling it ends without a panic, if memory lasts.
 Either every zone and link that was read is served, or the file is refused with the number of one of
-its lines. A file that ends partway through a line, or has a zero byte, is never served. But one
-that's cut off between two lines may be, and can then give wrong times.
+its lines. A file that ends partway through a line, or has a zero byte or an unused set of rules, is
+never served. But one that's cut off between two lines may be, and can then give wrong times.
 
 These are only tested:
 - Reading each line and field, how an abbreviation is put together from a format, and the day on

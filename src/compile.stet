@@ -153,6 +153,7 @@ fn rule_sets_of(parsed: Source) -> RuleSets {
 }
 
 fn span_of(era: Era, rule_sets: RuleSets, start: Start?) -> Span {
+  proved require if era.savings is :ruled(name) { rule_sets.has(name) }
   claim if succeeds {
     result.is_for(era, rule_sets, start) and result.fits(era, start)
   }
@@ -162,10 +163,7 @@ fn span_of(era: Era, rule_sets: RuleSets, start: Start?) -> Span {
       first: setting_of(era, saving, none),
       end: era.until?.instant(era.standard, saving.seconds),
     }
-    :ruled(name) => {
-      set = rule_sets.get(name) else fail mistake(era, "no rule is named {name}")
-      ruled_span(era, set, start)
-    }
+    :ruled(name) => ruled_span(era, rule_sets[name], start)
   }
 }
 
@@ -219,6 +217,10 @@ fn record_all(edit zone: Timeline, era: Era, take changes: List<Change>) {
 
 fn compile_zone(eras: [Era], rule_sets: RuleSets) -> Timeline {
   proved require source.is_chained(eras, false)
+  proved require every era in eras {
+    if era.savings is :ruled(name) { rule_sets.has(name) }
+  }
+
   claim if succeeds { is_as_written(result, eras, rule_sets) }
   claim if fails mistake {
     eras.any(era => era.line == mistake.line)
@@ -338,6 +340,7 @@ pub fn compile(text: Str) -> Zones fails Mistake {
   }
 
   parsed = source.parse(text)
+  parsed.check_set_names()
   rule_sets = rule_sets_of(parsed)
   var zones: Zones = Map()
   for name, eras in parsed.zones {

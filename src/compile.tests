@@ -164,7 +164,7 @@ test "a zone whose rules are missing or don't fit is refused" {
   expect refusal("Zone Z 0 EU X") == "1: no rule is named EU"
   expect refusal("{rules_of_1973}Zone Z -5 US E%sT 1973 Apr 29 2:30\n0 - X")
     == "3: this line ends at a time that its rules skip"
-  expect refusal("Rule R 1970 only - Jan 1 0 1 D\nZone Z 0 {each("R", "-")} E%sT")
+  expect refusal(each("Rule R 1970 only - Jan 1 0 1 D\nZone Z 0 R E%sT", "\nZone Z 0 - E%sT"))
     == "2: 'E%sT' isn't 1 to 16 letters, digits and signs"
 }
 
@@ -179,6 +179,10 @@ fn sample_with(text: Str, replacement: Str) -> Text {
 test "a misspelled name in a rule is refused, since no zone uses it" {
   expect refusal(sample_with("EU   1996 max - Mar", "Eu 1996 max - Mar"))
     == "4: no zone uses the rules named Eu"
+
+  // Paris then has no letters for standard time, but its line isn't the one at fault.
+  expect refusal(sample_with("EU   1996 max - Oct", "Eu 1996 max - Oct"))
+    == "5: no zone uses the rules named Eu"
 }
 
 test "a misspelled name in a zone is reported as missing, though it also leaves a set unused" {
@@ -189,6 +193,12 @@ test "a set is used if a line names it, even if none of its rules takes effect" 
   new_york = "Zone America/New_York -5:00  US    E%sT\n"
   expect refusal(sample_with(new_york, "Zone Old -5:00 US EST 1990\n-5:00 - EST\n")) == "accepted"
   expect refusal(sample_with(new_york, "")) == "6: no zone uses the rules named US"
+}
+
+test "of several unused sets, the first in the file is reported, at its first line" {
+  rules = ["M", "Y", "B", "Y", "N"].map(name => "Rule {name} 1970 only - Jan 1 0 0 -\n").join("")
+  expect refusal("Zone Y 0 - X\nZone Z 0 - X 1960\n0 M X\n{rules}")
+    == "5: no zone uses the rules named Y"
 }
 
 test "a link gives a zone another name, wherever it's written" {

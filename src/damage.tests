@@ -57,9 +57,9 @@ test "the sample is served" {
   expect compile.compile(sample).keys() == ["West", "East", "Michigan", "Menominee"]
 }
 
-// Whether a word gives a name, which can be anything, or letters that a zone's line puts to use.
+// Whether a word names a zone, which can be anything, or gives letters that a zone puts to use.
 fn is_free_text(words: [Text], place: Int) -> Bool {
-  (words[0], place) is ("Rule", 1 | 9) | ("Zone", 1) | ("Link", 2)
+  (words[0], place) is ("Rule", 9) | ("Zone", 1) | ("Link", 2)
 }
 
 test "nonsense in any field is refused with its own line" {
@@ -123,7 +123,7 @@ test "a file that's cut off anywhere and taken as intact serves no zone wrongly"
     served += 1
   }
 
-  expect served == 4  // It was cut just after a zone or a link.
+  expect served == 3  // It was cut just after East or a link. A cut after West leaves EU unused.
 }
 
 // Words that are right in some field, most of them at the edge of what it allows.

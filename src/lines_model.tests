@@ -49,6 +49,8 @@ fn draw_world(seed: u64) -> World {
     })
   }
 
+  // Rules that no line follows are a fault, so they're usually left out.
+  if lines.all(line => line.fixed_saving is not none) and rng.below(8) != 0 { rules.clear() }
   World { epoch: Epoch.all[rng.below(4)], pace: paces[rng.below(paces.size)], rules, lines }
 }
 
@@ -85,6 +87,7 @@ fn World.file(self) -> Text {
 }
 
 table Fault   | words: Str {
+  unused      | "no zone uses the rules named R"
   clash       | "this rule clashes with"
   skipped_end | "this line ends at a time that its rules skip"
   backward    | "this line ends before it begins"
@@ -148,6 +151,7 @@ fn World.run(self, line: Line) -> List<Face> fails Fault {
 
 // What the zone's clock shows in each tick, from the first.
 fn World.faces(self) -> List<Face> fails Fault {
+  if not @rules.is_empty() and not @lines.any(line => line.fixed_saving is none) { fail :unused }
   var shown = List<Face>()
   for line in @lines {
     own = @run(line)

@@ -55,11 +55,14 @@ pub spec fn is_chained(eras: [Era], is_open: Bool) -> Bool {
     and every i, era in eras { (era.until is not none) == (is_open or i < eras.size - 1) }
 }
 
-// Whether no name is defined twice, and only `open_zone` is waiting for another line.
+// Whether no set is empty, no name is defined twice, and only `open_zone` is waiting for another
+// line.
 pub spec fn Source.is_whole_but(self, open_zone: Text?) -> Bool {
-  (if open_zone is some(name) { @zones.has(name) }) and every name, eras in @zones {
-    is_chained(eras, open_zone == some(name)) and not @links.has(name)
-  }
+  (every _, rules in @rule_sets { rules.size > 0 })
+    and (if open_zone is some(name) { @zones.has(name) })
+    and every name, eras in @zones {
+      is_chained(eras, open_zone == some(name)) and not @links.has(name)
+    }
 }
 
 // Whether a line of some zone names this set of rules.
@@ -213,6 +216,44 @@ pub fn Source.follow(self, link: Link) -> Text fails Mistake {
 
   // After that many steps, the latest link is in the circle itself.
   fail Mistake { line, message: "this link leads in a circle" }
+}
+
+// Refuses a set of rules that's missing or unused, since either is what a misspelled name leaves.
+// One in a zone's line can leave both, so missing sets come first.
+pub fn Source.check_set_names(self) fails Mistake {
+  proved require @is_whole_but(none)
+  claim succeeds == every name: Text { @is_used(name) == @rule_sets.has(name) }
+  claim if fails mistake {
+    (any _, eras in @zones { eras.any(era => era.line == mistake.line) })
+      or any _, rules in @rule_sets { rules[0].line == mistake.line }
+  }
+
+  var used = Set<Text>()
+  for _, eras in @zones {
+    invariant every name in used { @is_used(name) and @rule_sets.has(name) }
+    invariant every each, done in @zones {
+      _rest.has(each) or every era in done {
+        if era.savings is :ruled(name) { used.has(name) }
+      }
+    }
+
+    for era in eras {
+      invariant every name in used { @is_used(name) and @rule_sets.has(name) }
+
+      :ruled(name) = era.savings else continue
+      if not @rule_sets.has(name) {
+        fail Mistake { line: era.line, message: "no rule is named {name}" }
+      }
+
+      used.add(name)
+    }
+  }
+
+  for name, rules in @rule_sets {
+    if not used.has(name) {
+      fail Mistake { line: rules[0].line, message: "no zone uses the rules named {name}" }
+    }
+  }
 }
 
 fn mistake_at(file: [u8], position: Size, message: Str) -> Mistake {
