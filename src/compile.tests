@@ -91,6 +91,18 @@ test "a zone that can't be followed is refused" {
   expect refusal("Zone Z 0 - /B") == "1: '' isn't 1 to 16 letters, digits and signs"
 }
 
+fn caracas(first: Str, second: Str) -> Text {
+  "Zone Caracas -4:00 - %z {first}\n-4:30 - %z {second}\n-4:00 - %z"
+}
+
+// The clocks go back half an hour, so each of these lines would still last a while.
+test "an UNTIL has to be later than the one before, whichever clocks they're read on" {
+  first = each("2007 Dec 9 3:00", "2007 Dec 9 3:00u")
+  second = "2007 Dec {each("9 3:00", "9 2:45", "8 27:00", "Sun>=8 3s")}"
+  expect refusal(caracas(first, second)) == "2: this line's UNTIL isn't later than the one before"
+  expect refusal(caracas(first, "2007 Dec {each("9 3:00:01", "8 27:00:01")}")) == "accepted"
+}
+
 const rules_of_1973 = """
   Rule US 1973 only - Apr lastSun 2:00 1:00 D
   Rule US 1973 only - Oct lastSun 2:00 0    S

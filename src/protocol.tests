@@ -72,6 +72,12 @@ test "a listed change can be outside the years, and those after it can still be 
   expect ask_about(early, "1 local Z -62167219200 20")?.ends_with("\n3600 0 C std\nend\n") == true
 }
 
+test "a line that sets the clocks back holds until its own UNTIL" {
+  rules = "Zone Caracas -4:00 - %z 2007 Dec 9 3:00\n-4:30 - %z 2016 May 1 2:30\n-4:00 - %z"
+  expect ask_about(rules, "1 local Caracas 1262304000")
+    == "1 ok 2009-12-31T19:30:00 -16200 -0430 std\n1462086000 -14400 -04 std\nend\n"
+}
+
 // This is what Samoa did.
 test "a whole day can be skipped" {
   rules = "Zone Z -11 1 %z 2011 Dec 29 24:00\n13 1 %z"
