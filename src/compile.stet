@@ -326,6 +326,11 @@ pub fn compile(text: Str) -> Zones fails Mistake {
     every name, _ in parsed.rule_sets { parsed.is_used(name) }
   }
 
+  // Each zone's lines move on through the calendar, as they're written.
+  claim if succeeds and source.parse(text) returns parsed {
+    every _, eras in parsed.zones { ends_in_order(eras) }
+  }
+
   // At every instant, a zone has the setting that its lines and rules say, and so do its links.
   claim if succeeds and source.parse(text) returns parsed {
     every name, eras in parsed.zones {

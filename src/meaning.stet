@@ -120,3 +120,13 @@ spec fn is_as_written(zone: Timeline, eras: [Era], rule_sets: RuleSets) -> Bool 
     spans.size == eras.size and is_joined_from(zone, spans, eras, rule_sets)
   }
 }
+
+// Whether each UNTIL names a later date and time than the one before. At an offset of 0, every
+// clock reads the same.
+spec fn ends_in_order(eras: [Era]) -> Bool {
+  every i in 1..eras.size {
+    if eras[i - 1].until is some(before) and eras[i].until is some(until) {
+      before.schedule.instant_in(before.year, 0, 0) < until.schedule.instant_in(until.year, 0, 0)
+    }
+  }
+}
