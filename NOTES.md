@@ -7,7 +7,7 @@
    if it never occurs.
 4. Upcoming changes come in order, and none is left out or made up.
 5. A rules file with a mistake in it is refused at the start, and never served in part. That
-   includes one with an unused set of rules.
+   includes one with an unused set of rules or an UNTIL out of order.
 6. No datagram can stop the server, or use it to flood someone else. So no reply is over three times
    its request's size, and the server never answers one of its own replies. A datagram with no good
    command is answered only if it has at least 300 bytes and ends in a space.

@@ -40,6 +40,8 @@ changes. It has to be UTF-8, and end with a line feed. A mistake in it is report
 the server doesn't start. These count as mistakes too:
 - A set of rules that no line of any zone names, which is what a misspelled name leaves. So if you
   remove zones from a file, remove the rules that only they used.
+- An UNTIL that doesn't name a later date and time than the one before it, whichever clocks they're
+  read on.
 
 A slip that leaves a well-formed file, such as a wrong month, can't be caught, and gives wrong times.
 
@@ -150,8 +152,9 @@ made-up rules. Within those bounds, these are proved for every file that's accep
 
 Whatever text a rules file holds, it's proved that compiling it ends without a panic, if memory lasts.
 Either every zone and link that was read is served, or the file is refused with the number of one of
-its lines. A file that ends partway through a line, or has a zero byte or an unused set of rules, is
-never served. But one that's cut off between two lines may be, and can then give wrong times.
+its lines. A file is never served if it ends partway through a line, or has a zero byte, an unused set
+of rules or an UNTIL out of order. But one that's cut off between two lines may be, and can then give
+wrong times.
 
 These are only tested:
 - Reading each line and field, how an abbreviation is put together from a format, and the day on

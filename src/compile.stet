@@ -221,7 +221,10 @@ fn compile_zone(eras: [Era], rule_sets: RuleSets) -> Timeline {
     if era.savings is :ruled(name) { rule_sets.has(name) }
   }
 
-  claim if succeeds { is_as_written(result, eras, rule_sets) }
+  claim if succeeds {
+    is_as_written(result, eras, rule_sets) and ends_in_order(eras)
+  }
+
   claim if fails mistake {
     eras.any(era => era.line == mistake.line)
       or any _, set in rule_sets { set.rules.any(rule => rule.line == mistake.line) }
@@ -235,6 +238,7 @@ fn compile_zone(eras: [Era], rule_sets: RuleSets) -> Timeline {
   record_all(edit zone, eras[0], opening.changes)
   for i in 1..eras.size {
     invariant spans.size == i and is_joined_from(zone, spans, eras, rule_sets)
+    invariant ends_in_order(eras[..i])
     invariant next_start == start_of(spans, i) and (next_start is none) == (i == eras.size)
     invariant if next_start is some(start) {
       (every change in zone.changes { change.at < start.at })
@@ -246,6 +250,11 @@ fn compile_zone(eras: [Era], rule_sets: RuleSets) -> Timeline {
     span = span_of(era, rule_sets, start)
     if span.end is some(end) and end <= start.at {
       fail mistake(era, "this line ends before it begins")
+    }
+
+    // If the clocks go back as a line begins, it can last a while even with a copied UNTIL.
+    if era.until is some(until) and eras[i - 1].until is some(last) and not until.is_after(last) {
+      fail mistake(era, "this line's UNTIL isn't later than the one before")
     }
 
     spec before = zone
@@ -354,6 +363,7 @@ pub fn compile(text: Str) -> Zones fails Mistake {
     }
 
     invariant every each, zone in zones { is_as_written(zone.value, parsed.zones[each], rule_sets) }
+    invariant every each, _ in zones { ends_in_order(parsed.zones[each]) }
 
     zones[name] = Frozen.of(compile_zone(eras, rule_sets))
   }

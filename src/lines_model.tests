@@ -40,7 +40,7 @@ fn draw_world(seed: u64) -> World {
 
   rng.shuffle(edit rules)
   for left in reverse 0..rng.between(1, 4) {
-    end += rng.between(2, 12)
+    end += if end > -6 and rng.below(8) == 0 { rng.between(-1, 1) } else { rng.between(2, 12) }
     lines.push(Line {
       standard: rng.between(-4, 4),
       fixed_saving: if rng.below(4) == 0 { rng.between(-1, 2) } else { none },
@@ -91,6 +91,7 @@ table Fault   | words: Str {
   clash       | "this rule clashes with"
   skipped_end | "this line ends at a time that its rules skip"
   backward    | "this line ends before it begins"
+  unordered   | "this line's UNTIL isn't later than the one before"
 }
 
 data Face { ahead: Int, abbreviation: Text, is_daylight: Bool }
@@ -153,10 +154,14 @@ fn World.run(self, line: Line) -> List<Face> fails Fault {
 fn World.faces(self) -> List<Face> fails Fault {
   if not @rules.is_empty() and not @lines.any(line => line.fixed_saving is none) { fail :unused }
   var shown = List<Face>()
-  for line in @lines {
+  for row, line in @lines {
     own = @run(line)
     start = shown.size
     if own.size <= start { fail :backward }
+    if line.until is some(until)
+        and @lines[..row].any(earlier => earlier.until is some(end) and end.ticks >= until.ticks) {
+      fail :unordered
+    }
 
     // A line that sets the clock back obeys at once the rules whose times the clock had reached.
     var caught_up = start

@@ -23,6 +23,9 @@ pub fn Until.instant(self, standard: Offset, saving: Offset) -> UnixSecond {
   @schedule.instant_in(@year, standard, saving)
 }
 
+// Compares the dates and times that they name, whichever clocks they're read on.
+pub fn Until.is_after(self, other: Until) -> Bool { @instant(0, 0) > other.instant(0, 0) }
+
 // An era either has one saving throughout, or follows the rules with this name.
 pub type Savings = fixed(Saving) | ruled(Text)
 
