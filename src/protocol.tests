@@ -1,3 +1,4 @@
+import time
 import ./source
 import ./timeline { Change }
 
@@ -235,6 +236,29 @@ test "a zone whose instants might not fit in a reply is refused" {
   expect compile.compile(zone_that_keeps_going_back(21)) fails source.Mistake {
     line: 22,
     message: "the clocks change over 20 times in two days",
+  }
+}
+
+// Skips an hour from 02:00 on the first two days of every month, which takes 48 changes a year.
+fn busy_zone() -> Text {
+  var text = ""
+  for month in time.month_names {
+    for day in [1, 2] {
+      text.add("R X 0 max - {month} {day} 2 1 D\nR X 0 max - {month} {day} 5 0 S\n")
+    }
+  }
+
+  text + "Z A 0 X A%sT\n"
+}
+
+test "a schedule that never fires is answered in a zone with 48 changes a year" {
+  expect ask_about(busy_zone(), "1 next A 1800000000 1,2 02:30 1 drop") == "1 due\nend\n"
+}
+
+test "a zone with 49 changes in a year is refused" {
+  expect compile.compile(busy_zone() + "R X 2030 only - Jun 9 2 0 W\n") fails source.Mistake {
+    line: 49,
+    message: "the clocks change over 48 times in the year 2030",
   }
 }
 
