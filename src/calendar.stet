@@ -24,6 +24,16 @@ pub const last_instant = last_second + seconds_per_day
 // far wider than that, and still too narrow for a sum to overflow.
 pub type UnixSecond = Int where -(1 << 40) < it < 1 << 40
 
+// The Unix second at which a year begins in universal time. Year 0 is a leap year.
+pub spec fn start_of_year(year: Int) -> Int {
+  leap_days = year.ceil_div(4) - year.ceil_div(100) + year.ceil_div(400)
+  -62_167_219_200 + (365 * year + leap_days) * 86_400
+}
+
+pub spec fn is_in_year(second: Int, year: Int) -> Bool {
+  start_of_year(year) <= second < start_of_year(year + 1)
+}
+
 // Returns none if the local year isn't from 0000 to 9999.
 pub fn LocalTime.at(instant: Instant, offset: Offset) -> LocalTime? {
   LocalTime { seconds: try WallSeconds.of(instant + offset) }

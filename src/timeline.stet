@@ -29,6 +29,11 @@ pub type Timeline { pub readonly first: Frozen<Setting>, pub readonly changes: L
   claim every i in 20..@changes.size { @changes[i].at - @changes[i - 20].at >= 2 * 86_400 }
   claim every change in @changes { change.at <= 253_402_387_199 }
 
+  // This limits the time of a request, which may have to look at every change.
+  claim every year: Int {
+    @changes.count(change => calendar.is_in_year(change.at, year)) <= 48
+  }
+
 pub spec fn is_in_order(changes: [Change]) -> Bool {
   every i in 0..changes.size {
     every j in i + 1..changes.size { changes[i].at < changes[j].at }
