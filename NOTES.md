@@ -7,7 +7,8 @@
    if it never occurs.
 4. Upcoming changes come in order, and none is left out or made up.
 5. A rules file with a mistake in it is refused at the start, and never served in part. That
-   includes one with an unused set of rules or an UNTIL out of order.
+   includes one with an unused set of rules, an UNTIL out of order, or a zone that has over 48
+   changes in a year.
 6. No datagram can stop the server, or use it to flood someone else. So no reply is over three times
    its request's size, and the server never answers one of its own replies. A datagram with no good
    command is answered only if it has at least 300 bytes and ends in a space.
@@ -48,6 +49,8 @@
   - a zone name over 255 bytes, an abbreviation in use that isn't 1 to 16 letters, digits and signs,
     or over 20 changes of one zone in two days. These keep each request and reply in one datagram.
   - quoted fields, fractions of a second, the year `minimum` or Leap lines. tzdata.zi has none.
+- The limits of 20 changes in two days and 48 in a year leave out a rule or a line that alters
+  nothing, and whatever comes over a day after the end of 9999.
 - Once every line has been read, a missing set of rules is reported first, then an unused one, and
   then any other mistake, since a misspelled name may be its cause.
 - Only what a zone comes to use is checked, so `EST/%s` passes in a zone with no daylight time.

@@ -42,6 +42,7 @@ the server doesn't start. These count as mistakes too:
   remove zones from a file, remove the rules that only they used.
 - An UNTIL that doesn't name a later date and time than the one before it, whichever clocks they're
   read on.
+- A zone with over 48 changes in one calendar year of universal time, or over 20 in two days.
 
 A slip that leaves a well-formed file, such as a wrong month, can't be caught, and gives wrong times.
 
@@ -118,8 +119,8 @@ bad IF_SKIPPED or IF_REPEATED is `bad-request`.
 ## What's proved, and what's tested
 The proofs begin once the file's text has been read into `Rule`, `Zone` and `Link` lines, and a
 datagram has been received. They end when its reply is handed to the socket. They don't cover time:
-a request that takes 10 s of processor time is dropped with no reply, which we've seen only with
-made-up rules. Within those bounds, these are proved for every file that's accepted:
+a request that takes 10 s of processor time is dropped with no reply, though none that we could make
+comes near that. Within those bounds, these are proved for every file that's accepted:
 - **The rules are followed.** Each rule takes effect once in each of its years, at the time that it
   gives on its own clock, in order. At every instant, a zone has the offset and the daylight flag of
   the line and the rule that are then in force, and a link has its target's. src/meaning.stet says
@@ -153,8 +154,8 @@ made-up rules. Within those bounds, these are proved for every file that's accep
 Whatever text a rules file holds, it's proved that compiling it ends without a panic, if memory lasts.
 Either every zone and link that was read is served, or the file is refused with the number of one of
 its lines. A file is never served if it ends partway through a line, or has a zero byte, an unused set
-of rules or an UNTIL out of order. But one that's cut off between two lines may be, and can then give
-wrong times.
+of rules, an UNTIL out of order or a zone with over 48 changes in a year. But one that's cut off
+between two lines may be, and can then give wrong times.
 
 These are only tested:
 - Reading each line and field, how an abbreviation is put together from a format, and the day on
@@ -163,8 +164,7 @@ These are only tested:
   tests draw zones whose lines and rules collide, and damage a sample file word by word.
 - How long a request takes. With the world's rules, the slowest `next` that we could make takes about
   0.1 ms. If made-up rules skip all of a schedule's times, `drop` searches to the end of 9999 while
-  other callers wait. That took 0.15 s with a skip in every month, and 3.5 s with one on most days.
-  With five on most days, it reached the limit of 10 s.
+  other callers wait. That took about 0.3 s with 48 changes in every year.
 - Receiving datagrams and passing them on, including the limit of 1200 bytes.
 - Starting, stopping and the exit codes.
 

@@ -3,6 +3,7 @@
 import time
 
 pub const seconds_per_day = 86_400
+pub const days_in_400_years = 146_097
 
 // Seconds ahead of universal time.
 pub type Offset = Int where -seconds_per_day < it < seconds_per_day
@@ -32,6 +33,34 @@ pub spec fn start_of_year(year: Int) -> Int {
 
 pub spec fn is_in_year(second: Int, year: Int) -> Bool {
   start_of_year(year) <= second < start_of_year(year + 1)
+}
+
+// The year in universal time, which may be outside 0000 to 9999.
+pub fn year_of(second: UnixSecond) -> Int {
+  claim is_in_year(second, result)
+
+  // A Date can't be outside those years, but the calendar repeats every 400.
+  day = second.floor_div(seconds_per_day)
+  cycles = day.floor_div(days_in_400_years)
+  date = time.Date.from_day_number(day.floor_mod(days_in_400_years))
+  proof time.date_round_trip_from_day(day.floor_mod(days_in_400_years))
+  proof a_date_is_in_its_year(date)
+  proof years_repeat(date.year, cycles)
+  proof years_repeat(date.year + 1, cycles)
+  date.year + 400 * cycles
+}
+
+proof fn a_date_is_in_its_year(date: time.Date) {
+  claim start_of_year(date.year) <= time.epoch_day(date) * 86_400
+  claim (time.epoch_day(date) + 1) * 86_400 <= start_of_year(date.year + 1)
+}
+
+proof fn years_repeat(year: Int, cycles: Int) {
+  claim start_of_year(year + 400 * cycles) == start_of_year(year) + cycles * 146_097 * 86_400
+}
+
+pub proof fn years_do_not_overlap(second: Int, year: Int, other: Int) {
+  claim if is_in_year(second, year) and is_in_year(second, other) { year == other }
 }
 
 // Returns none if the local year isn't from 0000 to 9999.

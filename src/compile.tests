@@ -83,6 +83,37 @@ test "a 21st change has to come two whole days after the first" {
   expect history(crowded_zone("3 0:00")).size == 1 + 21
 }
 
+// Changes at the first universal time, 47 times in the middle of the year, and then at the last.
+fn busy_year(year: Int, offset: Int, first: Str, last: Str) -> Text {
+  var text = "Zone Z {offset} - A {year} {first}u\n"
+  for i in 0..47 { text.add("{offset} - A{i} {year} Jun 1 {i * 12}u\n") }
+  text + "{offset} - B {year} {last}u\n{offset} - C\n"
+}
+
+test "a year's changes are counted from its first second to its last, in universal time" {
+  year = each(0, 1969, 2027, 2028, 2100, 9999)
+  offset = each(-12, 0, 12)
+  expect refusal(busy_year(year, offset, "Jan 1 0", "Dec 31 23:59:59"))
+    == "50: the clocks change over 48 times in the year {year}"
+  expect refusal(busy_year(year, offset, "Jan 1 -0:00:01", "Dec 31 23:59:59")) == "accepted"
+  expect refusal(busy_year(year, offset, "Jan 1 0", "Dec 31 24")) == "accepted"
+}
+
+test "a line that alters nothing doesn't count toward a year's changes" {
+  expect refusal(busy_year(2027, 0, "Jan 1 0", "Dec 1 0").replace("- C", "- B")) == "accepted"
+}
+
+test "96 changes can come within weeks, if a new year divides them evenly" {
+  start = each(-49, -48, -47)
+  year = each(0, 2027)
+  lines = List.filled_by(96, i => "0 - A{i} {year} Jan 1 {(start + i) * 3}\n")
+  expect refusal("Zone Z {lines.join("")}0 - B") == match start {
+    -49 => "50: the clocks change over 48 times in the year {year - 1}"
+    -47 => "97: the clocks change over 48 times in the year {year}"
+    else => "accepted"
+  }
+}
+
 test "a zone that can't be followed is refused" {
   expect refusal("Zone Z 0 - A 1990\n0 - B {each(1980, 1990)}\n0 - C")
     == "2: this line ends before it begins"

@@ -26,9 +26,8 @@ pub data Schedule { month: Month, day: DayRule, at: ClockTime, basis: Basis }
 // Days are numbered from 1970-01-01.
 fn day_before_month(year: Year, month: Month) -> Int {
   // A Date stops at 9999, but the calendar repeats every 400 years.
-  days_in_400_years = 146_097
   first = time.Date { year: year % 400, month, day: 1 }
-  first.day_number() - 1 + year / 400 * days_in_400_years
+  first.day_number() - 1 + year / 400 * calendar.days_in_400_years
 }
 
 // Day 0 was a Thursday. This names each weekday, so that it doesn't depend on Weekday's order.

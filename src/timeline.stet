@@ -50,13 +50,39 @@ pub fn Timeline.add(edit self, take change: Change) -> Bool {
     change.at - @changes[@changes.size - 20].at >= 2 * 86_400
   }
 
+  proved require if @changes.size >= 48 {
+    not calendar.is_in_year(@changes[@changes.size - 48].at, calendar.year_of(change.at))
+  }
+
   claim result == every earlier in old @changes { earlier.at < change.at }
   claim @changes == if result { old @changes + [change] } else { old @changes }
   claim @first == old @first
 
   if @changes.last() is some(last) and last.at >= change.at { return false }
+  prove every year: Int {
+    (@changes + [change]).count(each => calendar.is_in_year(each.at, year)) <= 48
+  } by {
+    calendar.years_do_not_overlap(change.at, year, calendar.year_of(change.at))
+    has_room_in_year(@changes, change, year)
+  }
+
   @changes.push(change)
   true
+}
+
+proof fn has_room_in_year(changes: [Change], next: Change, year: Int) {
+  require is_in_order(changes) and every change in changes { change.at < next.at }
+  claim if calendar.is_in_year(next.at, year)
+      and (changes.size < 48 or not calendar.is_in_year(changes[changes.size - 48].at, year)) {
+    changes.count(change => calendar.is_in_year(change.at, year)) < 48
+  }
+
+  if changes.size >= 48 {
+    prove changes == changes[..changes.size - 47] + changes[changes.size - 47..]
+    prove changes.count(change => calendar.is_in_year(change.at, year))
+      == changes[..changes.size - 47].count(change => calendar.is_in_year(change.at, year))
+        + changes[changes.size - 47..].count(change => calendar.is_in_year(change.at, year))
+  }
 }
 
 fn Timeline.period_at(self, instant: Int) -> Size {

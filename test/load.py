@@ -13,10 +13,17 @@ RULES = """\
 Rule Always 0 max - Mar lastSun 1:00u 1:00 S
 Rule Always 0 max - Oct lastSun 1:00u 0    -
 """ + "".join(f"Zone Z{i} 1:00 Always CE%sT\n" for i in range(100))
+MONTHS = "Jan Feb Mar Apr May Jun Jul Aug Sep Oct Nov Dec".split()
 # This zone skips 02:00 to 03:00 on the first of every month.
 RULES += "Zone Monthly 0 Monthly X\n" + "".join(
     f"Rule Monthly 0 max - {month} 1 2:00 1:00 -\nRule Monthly 0 max - {month} 15 2:00 0 -\n"
-    for month in "Jan Feb Mar Apr May Jun Jul Aug Sep Oct Nov Dec".split()
+    for month in MONTHS
+)
+# This one does so on the second too, and has as many changes as a zone may.
+RULES += "Zone Busiest 0 Busiest X\n" + "".join(
+    f"Rule Busiest 0 max - {month} {day} 2:00 1:00 -\nRule Busiest 0 max - {month} {day} 5:00 0 -\n"
+    for month in MONTHS
+    for day in (1, 2)
 )
 FIRST_INSTANT, LAST_INSTANT = -62_167_222_800, 253_402_297_199
 
@@ -37,6 +44,7 @@ def check_round_trips(seed):
 def check_schedule_that_never_fires():
     times = ",".join(f"02:{minute:02}" for minute in range(24))
     assert Client().ask(f"next Monthly -62167219200 {'1,' * 500}1 {times} 14 drop") == [["due"], ["end"]]
+    assert Client().ask(f"next Busiest -62167219200 {'1,' * 500}2 {times} 14 drop") == [["due"], ["end"]]
 
 
 def check_wrong_commands():
