@@ -269,6 +269,18 @@ fn ask_sample(request: Str) -> Text? {
   ask_about(source.intact_text(sample_rules) + "Zone Isle -10 - %z 2011 Dec 30\n14 - %z\n", request)
 }
 
+test "an offset or a saving can have a plus sign" {
+  rules = "Zone A +5:30 - IST\nZone B +1 +1:00 %z"
+  expect ask_about(rules, "1 local A 1800000000") == "1 ok 2027-01-15T13:30:00 19800 IST std\nend\n"
+  expect ask_about(rules, "1 local B 1800000000") == "1 ok 2027-01-15T10:00:00 7200 +02 dst\nend\n"
+}
+
+test "plus signs in a rule change no answer" {
+  rules = source.intact_text(sample_rules).replace("1:00u 1:00 S", "+1:00u +1:00 S")
+  request = "1 local Europe/Paris 1800000000 20"
+  expect rules.has('+') and ask_about(rules, request) == ask_sample(request)
+}
+
 test "a weekday schedule carries on over the weekend of a clock change" {
   expect ask_sample("1 next Europe/Paris 1806039000 mon-fri 22:00,06:30 3") == """
     1 due
