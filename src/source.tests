@@ -1,3 +1,5 @@
+import time
+
 test "a zone continues for as long as its lines end, past comments and blank lines" {
   source = parse("# Nepal\r\nZ A 5:41:16 - LMT 1920 # local\r\n\r\n\t5:30 1 IST\r\nzone B 0 - UTC")
   expect source.zones.keys() == ["A", "B"]
@@ -55,4 +57,26 @@ test "a mistake in a rule is reported with its line" {
   expect refusal("Rule R 2000 2004 - Feb 29 0 0 S") == "1: 2001 has no February 29"
   expect refusal("Rule R {each("2001 only", "2000 2001")} - Feb 29 0 0 S")
     == "1: 2001 has no February 29"
+}
+
+test "an amount means the same in every field, with either sign or none" (
+  hours: time.Hour,
+  minutes: time.MinuteOrSecond,
+  seconds: time.MinuteOrSecond,
+) {
+  (sign, factor) = each(("", 1), ("-", -1), ("+", 1))
+  (word, size) = each(
+    ("{sign}{hours}", hours * 3600),
+    ("{sign}{hours.zero_pad(2)}:{minutes.zero_pad(2)}", hours * 3600 + minutes * 60),
+    ("{sign}{hours}:{minutes}:{seconds}", hours * 3600 + minutes * 60 + seconds),
+  )
+  amount = factor * size
+  saving = Saving { seconds: amount, is_daylight: amount != 0 }
+  parsed =
+    parse("R R 1970 o - Jan 1 {word}u {word} -\nZ A {word} {word} X 1970 Jan 1 {word}\n0 R X")
+  rule = parsed.rule_sets["R"][0]
+  era = parsed.zones["A"][0]
+  expect rule.schedule.at == amount and rule.saving == saving
+  expect era.standard == amount and era.savings == :fixed(saving)
+  expect era.until?.schedule.at == amount
 }
