@@ -46,6 +46,8 @@ the server doesn't start. These count as mistakes too:
 
 A slip that leaves a well-formed file, such as a wrong month, can't be caught, and gives wrong times.
 
+An offset, a saving or a time can begin with a plus sign, as in `+5:30`, which is the same as none.
+
 ## The protocol
 A request is one datagram of up to 1200 bytes, with spaces between its words. If no reply comes, ask
 again. **Pad each request with spaces to 300 bytes,** which is always enough: a reply is never over

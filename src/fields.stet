@@ -47,10 +47,10 @@ fn parse_day_rule(word: Str, month: Month) -> DayRule? {
   }
 }
 
-// Reads an amount such as 2, -0:30 or 5:41:16. A dash by itself is 0.
+// Reads an amount such as 2, -0:30 or +5:41:16. A dash by itself is 0.
 fn parse_seconds(word: Str) -> ClockTime? {
   if word == "-" { return 0 }
-  parts = word.trim_prefix("-").split(':').list()
+  parts = (word.strip_prefix("+") else word.trim_prefix("-")).split(':').list()
   if parts.size > 3 { return none }
   var seconds = 0
   for place, part in parts {

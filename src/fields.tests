@@ -40,6 +40,18 @@ test "offsets and years are checked as they're read" {
   expect read_year(each("10000", "-1", "min")) fails Problem { .. }
 }
 
+test "a plus sign can only stand once, before the digits of an amount that's in range" {
+  word = each("+", "++1", "+-1", "-+1", "5:+30", "+s", "+1000")
+  expect read_offset(each(word, "+24")) fails Problem { .. }
+  expect read_saving(each(word, "+24")) fails Problem { .. }
+  expect parse_time(word) is none
+}
+
+test "a year or a day has no plus sign" {
+  expect read_year("+1970") fails Problem { .. }
+  expect parse_day_rule(each("+1", "Sun>=+1"), 1) is none
+}
+
 test "no field can cause a panic" (month: Text, day: Text, at: Text) {
   _ = read_schedule(each(month[..], "Feb"), each(day[..], "1"), at) catch Problem(_) { return }
 }
