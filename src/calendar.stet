@@ -43,7 +43,6 @@ pub fn year_of(second: UnixSecond) -> Int {
   day = second.floor_div(seconds_per_day)
   cycles = day.floor_div(days_in_400_years)
   date = time.Date.from_day_number(day.floor_mod(days_in_400_years))
-  proof time.date_round_trip_from_day(day.floor_mod(days_in_400_years))
   proof a_date_is_in_its_year(date)
   proof years_repeat(date.year, cycles)
   proof years_repeat(date.year + 1, cycles)
@@ -57,10 +56,6 @@ proof fn a_date_is_in_its_year(date: time.Date) {
 
 proof fn years_repeat(year: Int, cycles: Int) {
   claim start_of_year(year + 400 * cycles) == start_of_year(year) + cycles * 146_097 * 86_400
-}
-
-pub proof fn years_do_not_overlap(second: Int, year: Int, other: Int) {
-  claim if is_in_year(second, year) and is_in_year(second, other) { year == other }
 }
 
 // Returns none if the local year isn't from 0000 to 9999.

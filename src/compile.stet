@@ -200,7 +200,6 @@ fn record(edit zone: Timeline, era: Era, take change: Change) {
   if zone.changes.get(zone.changes.size - max_changes_in_a_year) is some(earlier)
       and change.at - earlier.at < 366 * calendar.seconds_per_day {
     year = calendar.year_of(change.at)
-    proof calendar.years_do_not_overlap(earlier.at, year, calendar.year_of(earlier.at))
     if calendar.year_of(earlier.at) == year {
       fail mistake(era, "the clocks change over {max_changes_in_a_year} times in the year {year}")
     }

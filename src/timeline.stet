@@ -1,5 +1,7 @@
 // A zone's whole history and future, as a list of changes. Every answer comes from here.
 
+part proofs/years
+
 import ./calendar { Instant, LocalTime, Offset, UnixSecond, seconds_per_day }
 
 pub const max_abbreviation_size = 16
@@ -62,27 +64,11 @@ pub fn Timeline.add(edit self, take change: Change) -> Bool {
   prove every year: Int {
     (@changes + [change]).count(each => calendar.is_in_year(each.at, year)) <= 48
   } by {
-    calendar.years_do_not_overlap(change.at, year, calendar.year_of(change.at))
     has_room_in_year(@changes, change, year)
   }
 
   @changes.push(change)
   true
-}
-
-proof fn has_room_in_year(changes: [Change], next: Change, year: Int) {
-  require is_in_order(changes) and every change in changes { change.at < next.at }
-  claim if calendar.is_in_year(next.at, year)
-      and (changes.size < 48 or not calendar.is_in_year(changes[changes.size - 48].at, year)) {
-    changes.count(change => calendar.is_in_year(change.at, year)) < 48
-  }
-
-  if changes.size >= 48 {
-    prove changes == changes[..changes.size - 47] + changes[changes.size - 47..]
-    prove changes.count(change => calendar.is_in_year(change.at, year))
-      == changes[..changes.size - 47].count(change => calendar.is_in_year(change.at, year))
-        + changes[changes.size - 47..].count(change => calendar.is_in_year(change.at, year))
-  }
 }
 
 fn Timeline.period_at(self, instant: Int) -> Size {

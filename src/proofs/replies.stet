@@ -49,13 +49,6 @@ spec fn is_no_request(body: [u8]) -> Bool { begins_with_no_command(body) and bod
 
 proof fn utc_is_no_request(zone: Timeline, local: LocalTime) {
   claim is_no_request(utc_text(zone, local))
-
-  if zone.to_universal(local) is :occurs(instants) {
-    last = instants[instants.size - 1]
-    prove instants.flat_map(each => line_text(each, zone.setting_at(each)))
-      == instants[..instants.size - 1].flat_map(each => line_text(each, zone.setting_at(each)))
-        + line_text(last, zone.setting_at(last))
-  }
 }
 
 proof fn answer_is_no_request(zones: Zones, words: [Str]) {
