@@ -1,4 +1,5 @@
 import time
+import ./protocol
 
 fn shown(setting: Setting) -> Text {
   "{setting.offset} {setting.abbreviation}{if setting.is_daylight { " dst" } else { "" }}"
@@ -112,6 +113,20 @@ test "96 changes can come within weeks, if a new year divides them evenly" {
     -47 => "97: the clocks change over 48 times in the year {year}"
     else => "accepted"
   }
+}
+
+test "a change that breaks both limits is refused for the two days, unless it alters nothing" {
+  hours = List.filled_by(28, i => i * 24) + List.filled_by(21, i => 900 + i)
+  lines = "Zone Z " + hours.map(hour => "0 - A{hour} 2030 Jan 1 {hour}\n").join("")
+  expect refusal(lines + "0 - B") == "50: the clocks change over 20 times in two days"
+  expect protocol.reply_to(compile(lines + "0 - A920"), "7 local Z 1900000000".pad_end(300))
+    == "7 ok 2030-03-17T17:46:40 0 A920 std\nend\n"
+}
+
+test "only the half of a format that a zone comes to use is checked" {
+  expect refusal("Zone A -5 1 EST/%s") == "1: '%s' isn't 1 to 16 letters, digits and signs"
+  expect protocol.reply_to(compile("Zone A -5 - EST/%s"), "6 local A 0".pad_end(300))
+    == "6 ok 1969-12-31T19:00:00 -18000 EST std\nend\n"
 }
 
 test "a zone that can't be followed is refused" {
@@ -258,4 +273,18 @@ test "a link that leads nowhere or takes a name is refused" {
 test "a chain of links that leads nowhere is refused at the link that's wrong" {
   expect refusal("Link B C\nLink Typo B\nZone A 0 - X") == "2: no zone is named Typo"
   expect refusal("Link B C\nLink B B\nZone A 0 - X") == "2: this link leads in a circle"
+}
+
+test "lines are checked first, then missing sets, unused sets, zones and links" {
+  lines = """
+    Link Typo B
+    Zone A 23 1 X
+    Rule R 2000 only - Jan 1 0 0 -
+    Zone C 0 Q X
+    Zone D 1:60 - X
+    """.lines()
+  expect refusal(lines.join("\n")) == "5: '1:60' isn't an offset of under 24 hours"
+  expect refusal(lines[..4].join("\n")) == "4: no rule is named Q"
+  expect refusal(lines[..3].join("\n")) == "3: no zone uses the rules named R"
+  expect refusal(lines[..2].join("\n")) == "2: the offset reaches 24 hours"
 }

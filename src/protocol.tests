@@ -111,6 +111,33 @@ test "a bad request is told what's wrong with it" {
   expect ask("1 local Europe/Paris -9223372036854775808") == "1 error out-of-range\n"
 }
 
+test "local and utc look up the zone before they object to extra words" {
+  expect ask_sample("1 local Mars") == "1 error bad-request\n"
+  expect ask_sample(each("1 local Mars x x x", "1 utc Mars x x")) == "1 error unknown-zone\n"
+  expect ask_sample("1 local UTC x x x") == "1 error bad-request\n"
+}
+
+test "a bad count comes before a local year past 9999, unless the instant is over a day past it" {
+  expect ask_sample("2 local Europe/Paris 253402387199 x") == "2 error bad-count\n"
+  expect ask_sample("2 local Europe/Paris 253402387200 x") == "2 error out-of-range\n"
+}
+
+test "an instant or a count can have a plus sign or a leading zero" {
+  expect ask_sample("3 local Europe/Paris +1800000000 01")
+    == "3 ok 2027-01-15T09:00:00 3600 CET std\n1806195600 7200 CEST dst\nmore\n"
+  expect ask_sample("3 next UTC 0 daily 06:30 +1")
+    == "3 due\n23400 1970-01-01T06:30:00 0 UTC std\nmore\n"
+}
+
+test "a zone's case matters" {
+  expect ask_sample("4 local europe/paris 0") == "4 error unknown-zone\n"
+}
+
+test "an instant that's too large for 64 bits is a bad time" {
+  expect ask_sample("4 local UTC 9223372036854775807") == "4 error out-of-range\n"
+  expect ask_sample("4 local UTC 9223372036854775808") == "4 error bad-time\n"
+}
+
 test "a mistyped command is told so, and can then be asked as it was meant" {
   expect ask_sample("1 nxet Europe/Paris 1806039000 mon-fri 22:00 1") == "1 error unknown-command\n"
   expect ask_sample("1 next Europe/Paris 1806039000 mon-fri 22:00 1")
