@@ -2,7 +2,7 @@
 
 import time { Day, Month }
 import ./calendar { Offset }
-import ./schedule { Basis, ClockTime, DayRule, Schedule, Weekday, Year }
+import ./timing { Basis, ClockTime, DayRule, Timing, Weekday, Year }
 
 // What's wrong with a line, in words for whoever wrote it.
 pub data Problem { message: Text }
@@ -81,11 +81,11 @@ fn parse_time(word: Str) -> (ClockTime, Basis)? {
 }
 
 // Reads the fields IN, ON and AT, as in `Mar lastSun 1:00u`.
-pub fn read_schedule(month_word: Str, day_word: Str, time_word: Str) -> Schedule {
+pub fn read_timing(month_word: Str, day_word: Str, time_word: Str) -> Timing {
   month = read_month(month_word)
   day = parse_day_rule(day_word, month) else fail not_a("a day of that month", day_word)
   (at, basis) = parse_time(time_word) else fail not_a("a time", time_word)
-  Schedule { month, day, at, basis }
+  Timing { month, day, at, basis }
 }
 
 fn parse_offset(word: Str) -> Offset? { Offset.of(try parse_seconds(word)) }

@@ -53,5 +53,5 @@ test "a year or a day has no plus sign" {
 }
 
 test "no field can cause a panic" (month: Text, day: Text, at: Text) {
-  _ = read_schedule(each(month[..], "Feb"), each(day[..], "1"), at) catch Problem(_) { return }
+  _ = read_timing(each(month[..], "Feb"), each(day[..], "1"), at) catch Problem(_) { return }
 }

@@ -86,7 +86,7 @@ spec fn Span.is_for(self, era: Era, rule_sets: RuleSets, start: Start?) -> Bool 
     :fixed(saving) => @changes.is_empty()
       and is_set_to(@first.value, era, saving, none)
       and if era.until is some(until) {
-        @end == some(until.schedule.instant_in(until.year, era.standard, saving.seconds))
+        @end == some(until.timing.instant_in(until.year, era.standard, saving.seconds))
       }
     :ruled(name) => rule_sets.get(name) is some(set)
       and any firings: List<Firing> { @obeys(era, set, start, firings) }
@@ -126,7 +126,7 @@ spec fn is_as_written(zone: Timeline, eras: [Era], rule_sets: RuleSets) -> Bool 
 spec fn ends_in_order(eras: [Era]) -> Bool {
   every i in 1..eras.size {
     if eras[i - 1].until is some(before) and eras[i].until is some(until) {
-      before.schedule.instant_in(before.year, 0, 0) < until.schedule.instant_in(until.year, 0, 0)
+      before.timing.instant_in(before.year, 0, 0) < until.timing.instant_in(until.year, 0, 0)
     }
   }
 }

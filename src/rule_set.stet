@@ -4,7 +4,7 @@ part proofs/queues
 
 import ./calendar { Offset, UnixSecond }
 import ./fields { Saving }
-import ./schedule { Basis, Year }
+import ./timing { Basis, Year }
 import ./source { Mistake, Rule, Until }
 
 // A rule's position in its set, and one of the years in which it applies.
@@ -26,7 +26,7 @@ fn instant_of(
   standard: Offset,
   saving: Offset,
 ) -> UnixSecond {
-  rules[occurrence.rule].schedule.instant_in(occurrence.year, standard, saving)
+  rules[occurrence.rule].timing.instant_in(occurrence.year, standard, saving)
 }
 
 fn queue_of(rules: [Rule], basis: Basis) -> List<Occurrence> {
@@ -43,7 +43,7 @@ fn queue_of(rules: [Rule], basis: Basis) -> List<Occurrence> {
       every j in i + 1..queue.size { queue[i] != queue[j] }
     }
 
-    if rule.schedule.basis != basis { continue }
+    if rule.timing.basis != basis { continue }
     for year in rule.from..rule.to + 1 {
       invariant every each: Occurrence {
         queue.has(each)
@@ -131,7 +131,7 @@ spec fn is_any_due(
   any each: Occurrence {
     applies(rules, each.rule, each.year)
       and not has_fired(firings, count, each)
-      and rules[each.rule].schedule.instant_in(each.year, standard, saving) < before
+      and rules[each.rule].timing.instant_in(each.year, standard, saving) < before
   }
 }
 
@@ -140,7 +140,7 @@ pub spec fn is_each_in_turn(rules: [Rule], standard: Offset, firings: [Firing]) 
   every i, firing in firings {
     saving = saving_after(rules, firings, i)
     applies(rules, firing.rule, firing.year)
-      and firing.at == rules[firing.rule].schedule.instant_in(firing.year, standard, saving)
+      and firing.at == rules[firing.rule].timing.instant_in(firing.year, standard, saving)
       and not has_fired(firings, i, Occurrence { rule: firing.rule, year: firing.year })
       and not is_any_due(rules, standard, firings, i, firing.at)
   }
@@ -160,7 +160,7 @@ pub spec fn end_after(
   count: Int,
   end: Until,
 ) -> Int {
-  end.schedule.instant_in(end.year, standard, saving_after(rules, firings, count))
+  end.timing.instant_in(end.year, standard, saving_after(rules, firings, count))
 }
 
 // Whether the firings stop at `until`, and no sooner. If there's none, no rule is left over.
@@ -204,7 +204,7 @@ pub fn RuleSet.firings(self, standard: Offset, until: Until?) -> List<Firing> fa
     proof nothing_is_due_sooner(self, done, firings, standard, firing.at)
     if until is some(end) and firing.at >= end.instant(standard, saving) { break }
     rule = @rules[firing.rule]
-    done[Int(rule.schedule.basis)] += 1
+    done[Int(rule.timing.basis)] += 1
 
     // The next rule has to come later, by the clocks both before and after this one.
     for either in [saving, rule.saving.seconds] {
@@ -276,7 +276,7 @@ pub fn RuleSet.first_standard_rule(self, standard: Offset) -> Rule? {
     rule = @rules[firing.rule]
     if rule.saving == Saving {} { return rule }
 
-    done[Int(rule.schedule.basis)] += 1
+    done[Int(rule.timing.basis)] += 1
     saving = rule.saving.seconds
   }
 

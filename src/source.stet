@@ -2,7 +2,7 @@
 
 import ./calendar { Offset, UnixSecond }
 import ./fields { Problem, Saving }
-import ./schedule { Schedule, Year, final_year }
+import ./timing { Timing, Year, final_year }
 
 // A longer name might not fit in a request.
 const max_name_size = 255
@@ -13,14 +13,15 @@ const white_space = ascii_set(" \t\r\u{b}\u{c}")
 // Why a file is refused. Lines are numbered from 1.
 pub data Mistake { line: Int, message: Text }
 
-// In each of these years, the saving changes on schedule. The letters go in the abbreviation.
-pub data Rule { line: Int, from: Year, to: Year, schedule: Schedule, saving: Saving, letters: Text }
+// In each of these years, the timing says when the saving changes. The letters go in the
+// abbreviation.
+pub data Rule { line: Int, from: Year, to: Year, timing: Timing, saving: Saving, letters: Text }
 
-pub data Until { year: Year, schedule: Schedule }
+pub data Until { year: Year, timing: Timing }
 
 // An era ends by its own clocks, so that depends on the saving that's in force by then.
 pub fn Until.instant(self, standard: Offset, saving: Offset) -> UnixSecond {
-  @schedule.instant_in(@year, standard, saving)
+  @timing.instant_in(@year, standard, saving)
 }
 
 // Compares the dates and times that they name, whichever clocks they're read on.
@@ -77,8 +78,8 @@ pub spec fn Source.is_used(self, name: Text) -> Bool {
 
 fn problem(message: Str) -> Problem { Problem { message } }
 
-fn check_exists(schedule: Schedule, year: Year) {
-  if not schedule.exists_in(year) { fail problem("{year} has no February 29") }
+fn check_exists(timing: Timing, year: Year) {
+  if not timing.exists_in(year) { fail problem("{year} has no February 29") }
 }
 
 fn read_last_year(word: Str, first: Year) -> Year {
@@ -100,13 +101,13 @@ fn read_rule(line: Int, words: [Str]) -> (Text, Rule) {
   from = fields.read_year(first)
   to = read_last_year(last, from)
   if to < from { fail problem("this rule ends before it begins") }
-  schedule = fields.read_schedule(month, day, at)
-  for year in from..=to { check_exists(schedule, year) }
+  timing = fields.read_timing(month, day, at)
+  for year in from..=to { check_exists(timing, year) }
   rule = Rule {
     line,
     from,
     to,
-    schedule,
+    timing,
     saving: fields.read_saving(saving),
     letters: if letters == "-" { "" } else { letters },
   }
@@ -117,10 +118,9 @@ fn read_rule(line: Int, words: [Str]) -> (Text, Rule) {
 // Reads `YEAR [MONTH [DAY [TIME]]]`.
 fn read_until(words: [Str]) -> Until? {
   year = fields.read_year(try words.first())
-  schedule =
-    fields.read_schedule(words.get(1) else "Jan", words.get(2) else "1", words.get(3) else "0")
-  check_exists(schedule, year)
-  Until { year, schedule }
+  timing = fields.read_timing(words.get(1) else "Jan", words.get(2) else "1", words.get(3) else "0")
+  check_exists(timing, year)
+  Until { year, timing }
 }
 
 fn is_amount(word: Str) -> Bool { word.bytes.first() is some('0'..='9' | '-' | '+') }

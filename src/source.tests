@@ -76,7 +76,7 @@ test "an amount means the same in every field, with either sign or none" (
     parse("R R 1970 o - Jan 1 {word}u {word} -\nZ A {word} {word} X 1970 Jan 1 {word}\n0 R X")
   rule = parsed.rule_sets["R"][0]
   era = parsed.zones["A"][0]
-  expect rule.schedule.at == amount and rule.saving == saving
+  expect rule.timing.at == amount and rule.saving == saving
   expect era.standard == amount and era.savings == :fixed(saving)
-  expect era.until?.schedule.at == amount
+  expect era.until?.timing.at == amount
 }

@@ -3,7 +3,7 @@
 part of rule_set
 
 spec fn belongs(rules: [Rule], basis: Int, each: Occurrence) -> Bool {
-  applies(rules, each.rule, each.year) and Int(rules[each.rule].schedule.basis) == basis
+  applies(rules, each.rule, each.year) and Int(rules[each.rule].timing.basis) == basis
 }
 
 // Whether a queue has each occurrence of the rules with this basis once, in order, and no others.
@@ -53,7 +53,7 @@ proof fn nothing_is_due_sooner(
       at <= instant_of(set.rules, each, standard, saving)
     }
   } by {
-    basis = Int(set.rules[each.rule].schedule.basis)
+    basis = Int(set.rules[each.rule].timing.basis)
     queue = set.queues[basis]
     prove queue.has(each)
     if queue.find(each) is some(k) {

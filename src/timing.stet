@@ -21,7 +21,7 @@ pub type Basis = wall | standard | universal
 // Seconds from the start of the day, which may reach into other days, as Japan's 25:00 once did.
 pub type ClockTime = Int where -3_600_000 < it < 3_600_000
 
-pub data Schedule { month: Month, day: DayRule, at: ClockTime, basis: Basis }
+pub data Timing { month: Month, day: DayRule, at: ClockTime, basis: Basis }
 
 // Days are numbered from 1970-01-01.
 fn day_before_month(year: Year, month: Month) -> Int {
@@ -47,15 +47,15 @@ fn weekday_from(earliest: Int, weekday: Weekday) -> Int {
   earliest + (Int(weekday) - 3 - earliest).floor_mod(7)
 }
 
-// Returns false if the schedule counts from a day that the month doesn't have in this year.
-pub fn Schedule.exists_in(self, year: Year) -> Bool {
+// Returns false if the timing counts from a day that the month doesn't have in this year.
+pub fn Timing.exists_in(self, year: Year) -> Bool {
   match @day {
     :fixed(day) | :on_or_after(_, day) => day <= time.days_in_month(year, @month)
     :last(_) | :on_or_before(_, _) => true
   }
 }
 
-inline fn Schedule.day_in(self, year: Year) -> Int {
+inline fn Timing.day_in(self, year: Year) -> Int {
   spec day_of_month = result - day_before_month(year, @month)
   spec length = time.days_in_month(year, @month)
   claim match @day {
@@ -79,13 +79,8 @@ inline fn Schedule.day_in(self, year: Year) -> Int {
 
 // The Unix second, in a place with this standard offset and this much daylight saving until then.
 // Loading the world's rules calls it millions of times, so it's inline, and so is `day_in`.
-pub inline fn Schedule.instant_in(
-  self,
-  year: Year,
-  standard: Offset,
-  saving: Offset,
-) -> UnixSecond {
-  // The schedule's own clock then reads its day and its time.
+pub inline fn Timing.instant_in(self, year: Year, standard: Offset, saving: Offset) -> UnixSecond {
+  // The timing's own clock then reads its day and its time.
   spec reading = @day_in(year) * 86_400 + @at
   claim match @basis {
     :wall => result + standard + saving == reading

@@ -1,4 +1,4 @@
-fn on(month: Month, day: DayRule) -> Schedule { Schedule { month, day, at: 0, basis: :universal } }
+fn on(month: Month, day: DayRule) -> Timing { Timing { month, day, at: 0, basis: :universal } }
 
 fn date_of(year: Year, month: Month, day: DayRule) -> Text {
   "{time.Date.from_day_number(on(month, day).day_in(year))}"
@@ -36,8 +36,8 @@ test "every month begins on the day after the one before it ends" {
 }
 
 test "a time is read from the wall clock, standard time or universal time" {
-  schedule = Schedule { month: 1, day: :fixed(1), at: 7200, basis: :wall }
-  expect schedule.instant_in(1970, 3600, 1800) == 1800
-  expect Schedule { ..schedule, basis: :standard }.instant_in(1970, 3600, 1800) == 3600
-  expect Schedule { ..schedule, basis: :universal }.instant_in(1970, 3600, 1800) == 7200
+  timing = Timing { month: 1, day: :fixed(1), at: 7200, basis: :wall }
+  expect timing.instant_in(1970, 3600, 1800) == 1800
+  expect Timing { ..timing, basis: :standard }.instant_in(1970, 3600, 1800) == 3600
+  expect Timing { ..timing, basis: :universal }.instant_in(1970, 3600, 1800) == 7200
 }
