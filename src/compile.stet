@@ -4,7 +4,7 @@ part meaning, proofs/spans
 
 import ./calendar { Instant, Offset, UnixSecond }
 import ./fields { Saving }
-import ./rule_set { Firing, RuleSet }
+import ./rule_set { Turn, RuleSet }
 import ./source { Era, Mistake, Source }
 import ./timeline { Abbreviation, Change, Setting, Timeline, max_abbreviation_size }
 
@@ -56,8 +56,8 @@ type Start { at: UnixSecond, offset_before: Offset }
 // Whether a rule has already taken effect when an era begins at this offset. If the era sets the
 // clocks back, that includes a rule whose time they had already reached. So a place that moves one
 // zone west as summer time begins leaves its clocks alone, and doesn't change them twice.
-fn Start.includes(self, firing_at: Int, offset: Int) -> Bool {
-  firing_at <= @at + max(@offset_before - offset, 0)
+fn Start.includes(self, turn_at: Int, offset: Int) -> Bool {
+  turn_at <= @at + max(@offset_before - offset, 0)
 }
 
 // Returns none after a zone's last era.
@@ -66,32 +66,26 @@ fn Span.next_start(self) -> Start? {
   Start { at: try @end, offset_before: last }
 }
 
-// What the clocks do as these firings take effect.
-fn span_through(
-  era: Era,
-  set: RuleSet,
-  start: Start?,
-  firings: [Firing],
-  end: UnixSecond?,
-) -> Span {
-  proved require every firing in firings { firing.rule < set.rules.size }
+// What the clocks do as these turns take effect.
+fn span_through(era: Era, set: RuleSet, start: Start?, turns: [Turn], end: UnixSecond?) -> Span {
+  proved require every turn in turns { turn.rule < set.rules.size }
   claim if succeeds {
-    result.end == end and result.is_built_from(era, set, start, firings)
+    result.end == end and result.is_built_from(era, set, start, turns)
   }
 
   claim if fails mistake { mistake.line == era.line }
 
   var saving = Saving {}, letters: Text? = set.first_standard_rule(era.standard)?.letters
   var changes = List<Change>(), settings = Map<Size, Frozen<Setting>>()
-  for i, firing in firings {
+  for i, turn in turns {
     spec included = i - changes.size
 
-    invariant included >= 0 and is_split_at(included, changes, era, set, start, firings)
+    invariant included >= 0 and is_split_at(included, changes, era, set, start, turns)
     invariant if included == 0 {
       saving == Saving {} and letters == set.first_standard_rule(era.standard)?.letters
     } else {
-      saving == set.rules[firings[included - 1].rule].saving
-        and letters == some(set.rules[firings[included - 1].rule].letters)
+      saving == set.rules[turns[included - 1].rule].saving
+        and letters == some(set.rules[turns[included - 1].rule].letters)
     }
 
     invariant every position, setting in settings {
@@ -99,16 +93,16 @@ fn span_through(
         and is_set_to(setting.value, era, set.rules[position].saving, set.rules[position].letters)
     }
 
-    rule = set.rules[firing.rule]
+    rule = set.rules[turn.rule]
     if changes.is_empty()
         and start is some(opening)
-        and opening.includes(firing.at, era.standard + saving.seconds) {
+        and opening.includes(turn.at, era.standard + saving.seconds) {
       saving = rule.saving
       letters = rule.letters
     } else {
       setting =
-        settings.get_or_insert_by(firing.rule, () => setting_of(era, rule.saving, rule.letters))
-      changes.push(Change { at: firing.at, setting })
+        settings.get_or_insert_by(turn.rule, () => setting_of(era, rule.saving, rule.letters))
+      changes.push(Change { at: turn.at, setting })
     }
   }
 
@@ -118,20 +112,20 @@ fn span_through(
 fn ruled_span(era: Era, set: RuleSet, start: Start?) -> Span {
   claim if succeeds { result.fits(era, start) }
   claim if succeeds {
-    any firings: List<Firing> { result.obeys(era, set, start, firings) }
+    any turns: List<Turn> { result.obeys(era, set, start, turns) }
   }
 
   claim if fails mistake {
     mistake.line == era.line or set.rules.any(rule => rule.line == mistake.line)
   }
 
-  firings = set.firings(era.standard, era.until)
-  last_saving = if firings.last() is some(last) { set.rules[last.rule].saving.seconds } else { 0 }
+  turns = set.turns(era.standard, era.until)
+  last_saving = if turns.last() is some(last) { set.rules[last.rule].saving.seconds } else { 0 }
   end = era.until?.instant(era.standard, last_saving)
 
   // The last rule may have moved the clocks forward to the era's end, or even over it.
-  var count = firings.size
-  if end is some(at) and firings.last() is some(last) and last.at >= at {
+  var count = turns.size
+  if end is some(at) and turns.last() is some(last) and last.at >= at {
     if last.at > at {
       fail mistake(era, "this line ends at a time that its rules skip")
     }
@@ -139,8 +133,8 @@ fn ruled_span(era: Era, set: RuleSet, start: Start?) -> Span {
     count -= 1
   }
 
-  span = span_through(era, set, start, firings[..count], end)
-  prove span.obeys(era, set, start, firings)
+  span = span_through(era, set, start, turns[..count], end)
+  prove span.obeys(era, set, start, turns)
   span
 }
 

@@ -9,24 +9,18 @@ spec fn is_set_to(setting: Setting, era: Era, saving: Saving, letters: Text?) ->
     and setting.abbreviation == spell(era.format, setting.offset, saving.is_daylight, letters)
 }
 
-// Whether a setting is the one that an era has after the first `count` firings of its rules.
-spec fn is_set_after(
-  setting: Setting,
-  era: Era,
-  set: RuleSet,
-  firings: [Firing],
-  count: Int,
-) -> Bool {
-  firing = firings.get(count - 1)
+// Whether a setting is the one that an era has after the first `count` turns of its rules.
+spec fn is_set_after(setting: Setting, era: Era, set: RuleSet, turns: [Turn], count: Int) -> Bool {
+  turn = turns.get(count - 1)
     else return is_set_to(setting, era, Saving {}, set.first_standard_rule(era.standard)?.letters)
-  set.rules.get(firing.rule) is some(rule) and is_set_to(setting, era, rule.saving, rule.letters)
+  set.rules.get(turn.rule) is some(rule) and is_set_to(setting, era, rule.saving, rule.letters)
 }
 
-// Whether a firing's time had come when the era began, in universal time or on the wall clock.
-spec fn was_reached(start: Start, era: Era, set: RuleSet, firings: [Firing], i: Int) -> Bool {
-  firing = firings.get(i) else return false
-  wall_time = firing.at + era.standard + rule_set.saving_after(set.rules, firings, i)
-  firing.at <= start.at or wall_time <= start.at + start.offset_before
+// Whether a turn's time had come when the era began, in universal time or on the wall clock.
+spec fn was_reached(start: Start, era: Era, set: RuleSet, turns: [Turn], i: Int) -> Bool {
+  turn = turns.get(i) else return false
+  wall_time = turn.at + era.standard + rule_set.saving_after(set.rules, turns, i)
+  turn.at <= start.at or wall_time <= start.at + start.offset_before
 }
 
 // The setting of the latest change at or before an instant, if there is one.
@@ -41,40 +35,39 @@ spec fn Span.covers(self, start: Start?, instant: Int) -> Bool {
   (if start is some(opening) { opening.at <= instant }) and if @end is some(end) { instant < end }
 }
 
-// Whether a firing has taken effect by an instant in the era. One that's due as the era ends never
+// Whether a turn has taken effect by an instant in the era. One that's due as the era ends never
 // does.
 spec fn Span.has_had(
   self,
   era: Era,
   set: RuleSet,
   start: Start?,
-  firings: [Firing],
+  turns: [Turn],
   i: Int,
   instant: Int,
 ) -> Bool {
-  firing = firings.get(i) else return false
-  (if @end is some(end) { firing.at < end })
-    and (firing.at <= instant
-      or (start is some(opening)
-        and every j in 0..=i { was_reached(opening, era, set, firings, j) }))
+  turn = turns.get(i) else return false
+  (if @end is some(end) { turn.at < end })
+    and (turn.at <= instant
+      or (start is some(opening) and every j in 0..=i { was_reached(opening, era, set, turns, j) }))
 }
 
 // Whether these are the times at which an era's rules take effect, and at each instant the span
 // has the setting of the latest one so far.
-spec fn Span.obeys(self, era: Era, set: RuleSet, start: Start?, firings: [Firing]) -> Bool {
-  rule_set.is_in_order(firings)
-    and rule_set.is_each_in_turn(set.rules, era.standard, firings)
-    and rule_set.stops_at(set.rules, era.standard, firings, era.until)
+spec fn Span.obeys(self, era: Era, set: RuleSet, start: Start?, turns: [Turn]) -> Bool {
+  rule_set.is_in_order(turns)
+    and rule_set.is_each_the_next(set.rules, era.standard, turns)
+    and rule_set.stops_at(set.rules, era.standard, turns, era.until)
     and (if era.until is some(until) {
       @end is some(end)
-        and end == rule_set.end_after(set.rules, era.standard, firings, firings.size, until)
+        and end == rule_set.end_after(set.rules, era.standard, turns, turns.size, until)
     })
     and every instant: Int {
-      every count in 0..=firings.size {
+      every count in 0..=turns.size {
         if @covers(start, instant)
-            and (count == 0 or @has_had(era, set, start, firings, count - 1, instant))
-            and not @has_had(era, set, start, firings, count, instant) {
-          is_set_after(@setting_at(instant), era, set, firings, count)
+            and (count == 0 or @has_had(era, set, start, turns, count - 1, instant))
+            and not @has_had(era, set, start, turns, count, instant) {
+          is_set_after(@setting_at(instant), era, set, turns, count)
         }
       }
     }
@@ -89,7 +82,7 @@ spec fn Span.is_for(self, era: Era, rule_sets: RuleSets, start: Start?) -> Bool 
         @end == some(until.timing.instant_in(until.year, era.standard, saving.seconds))
       }
     :ruled(name) => rule_sets.get(name) is some(set)
-      and any firings: List<Firing> { @obeys(era, set, start, firings) }
+      and any turns: List<Turn> { @obeys(era, set, start, turns) }
   }
 }
 

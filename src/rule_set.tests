@@ -2,12 +2,12 @@ fn set_of(rules: Str) -> RuleSet {
   RuleSet(source.parse("{rules}\nZone Z 0 - X").rule_sets["R"])
 }
 
-// Each firing's rule, and its hour counted from the start of 1970.
+// Each turn's rule, and its hour counted from the start of 1970.
 fn hours(rules: Str, standard: Offset) -> List<(Int, Int)> {
-  set_of(rules).firings(standard, none).map(firing => (firing.rule, firing.at / 3600))
+  set_of(rules).turns(standard, none).map(turn => (turn.rule, turn.at / 3600))
 }
 
-test "rules fire in each of their years, in whatever order they're written" {
+test "rules take effect in each of their years, in whatever order they're written" {
   expect hours("Rule R 1970 1971 - Jan 2 2:00 0 S\nRule R 1970 1971 - Jan 1 2:00 1 D", 0)
     == [(1, 2), (0, 25), (1, 8762), (0, 8785)]
 }

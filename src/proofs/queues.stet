@@ -20,11 +20,11 @@ spec fn is_queue_of(rules: [Rule], basis: Int, queue: [Occurrence]) -> Bool {
     }
 }
 
-// Whether the firings are those at the front of each queue, as many as `done` says.
-spec fn RuleSet.has_done(self, done: [Size], firings: [Firing]) -> Bool {
+// Whether the turns are those at the front of each queue, as many as `done` says.
+spec fn RuleSet.has_done(self, done: [Size], turns: [Turn]) -> Bool {
   done.size == @queues.size and every basis, queue in @queues {
     done[basis] <= queue.size
-      and every k, each in queue { has_fired(firings, firings.size, each) == (k < done[basis]) }
+      and every k, each in queue { has_had_turn(turns, turns.size, each) == (k < done[basis]) }
   }
 }
 
@@ -32,13 +32,13 @@ spec fn RuleSet.has_done(self, done: [Size], firings: [Firing]) -> Bool {
 proof fn nothing_is_due_sooner(
   set: RuleSet,
   done: [Size],
-  firings: [Firing],
+  turns: [Turn],
   standard: Offset,
   at: Int,
 ) {
-  require set.has_done(done, firings)
+  require set.has_done(done, turns)
 
-  spec saving = saving_after(set.rules, firings, firings.size)
+  spec saving = saving_after(set.rules, turns, turns.size)
 
   require every basis, queue in set.queues {
     if done[basis] < queue.size {
@@ -46,10 +46,10 @@ proof fn nothing_is_due_sooner(
     }
   }
 
-  claim not is_any_due(set.rules, standard, firings, firings.size, at)
+  claim not is_any_due(set.rules, standard, turns, turns.size, at)
 
   prove every each: Occurrence {
-    if applies(set.rules, each.rule, each.year) and not has_fired(firings, firings.size, each) {
+    if applies(set.rules, each.rule, each.year) and not has_had_turn(turns, turns.size, each) {
       at <= instant_of(set.rules, each, standard, saving)
     }
   } by {

@@ -12,7 +12,7 @@ spec fn Span.fits(self, era: Era, start: Start?) -> Bool {
     }
 }
 
-// Whether the first `included` firings are those that the era begins with, and each change is one
+// Whether the first `included` turns are those that the era begins with, and each change is one
 // of the next.
 spec fn is_split_at(
   included: Int,
@@ -20,25 +20,25 @@ spec fn is_split_at(
   era: Era,
   set: RuleSet,
   start: Start?,
-  firings: [Firing],
+  turns: [Turn],
 ) -> Bool {
-  0 <= included <= firings.size - changes.size
+  0 <= included <= turns.size - changes.size
     and (every j in 0..included {
-      start is some(opening) and was_reached(opening, era, set, firings, j)
+      start is some(opening) and was_reached(opening, era, set, turns, j)
     })
     and (if start is some(opening) and changes.size > 0 {
-      not was_reached(opening, era, set, firings, included)
+      not was_reached(opening, era, set, turns, included)
     })
     and every k, change in changes {
-      change.at == firings[included + k].at
-        and is_set_after(change.setting.value, era, set, firings, included + k + 1)
+      change.at == turns[included + k].at
+        and is_set_after(change.setting.value, era, set, turns, included + k + 1)
     }
 }
 
-spec fn Span.is_built_from(self, era: Era, set: RuleSet, start: Start?, firings: [Firing]) -> Bool {
-  included = firings.size - @changes.size
-  is_split_at(included, @changes, era, set, start, firings)
-    and is_set_after(@first.value, era, set, firings, included)
+spec fn Span.is_built_from(self, era: Era, set: RuleSet, start: Start?, turns: [Turn]) -> Bool {
+  included = turns.size - @changes.size
+  is_split_at(included, @changes, era, set, start, turns)
+    and is_set_after(@first.value, era, set, turns, included)
 }
 
 // Adding a line leaves the earlier ones as they were.
