@@ -2,7 +2,7 @@
 
 part wire, proofs/replies
 
-import ./alarm { Alarm, IfRepeated, IfSkipped }
+import ./schedule { Schedule, IfRepeated, IfSkipped }
 import ./calendar { Instant, LocalTime }
 import ./compile { Zones }
 import ./days { Days }
@@ -113,11 +113,11 @@ fn firing_line(zone: Timeline, instant: Instant) -> Text {
   "{instant} {local.format()} {describe(zone.setting_at(instant))}\n"
 }
 
-fn list_firings(zone: Timeline, alarm: Alarm, after: Instant, count: FiringCount) -> Text {
-  claim result == due_text(zone, alarm, after, count)
+fn list_firings(zone: Timeline, schedule: Schedule, after: Instant, count: FiringCount) -> Text {
+  claim result == due_text(zone, schedule, after, count)
   claim result.size <= 883
 
-  due = alarm.due(zone, after, count)
+  due = schedule.due(zone, after, count)
   var text = "due\n"
   for i, instant in due.firings {
     invariant text == "due\n" + due.firings[..i].flat_map(each => firing_text(zone, each))
@@ -147,8 +147,8 @@ fn answer_next(zones: Zones, arguments: [Str]) -> Text fails Refusal {
   count = FiringCount.of(asked) else fail :bad_count
   if_skipped = IfSkipped.from_name(arguments.get(5) else "jump") else fail :bad_request
   if_repeated = IfRepeated.from_name(arguments.get(6) else "first") else fail :bad_request
-  alarm = Alarm { timetable: Timetable { days, times }, if_skipped, if_repeated }
-  list_firings(zone, alarm, after, count)
+  schedule = Schedule { timetable: Timetable { days, times }, if_skipped, if_repeated }
+  list_firings(zone, schedule, after, count)
 }
 
 // Answers the words that follow a request's tag.

@@ -54,8 +54,8 @@ spec fn firing_text(zone: Timeline, instant: Instant) -> [u8] {
   signed_decimal(instant) + " " + local.format() + " " + setting_text(zone.setting_at(instant))
 }
 
-spec fn due_text(zone: Timeline, alarm: Alarm, after: Instant, count: Size) -> [u8] {
-  due = alarm.due(zone, after, count)
+spec fn due_text(zone: Timeline, schedule: Schedule, after: Instant, count: Size) -> [u8] {
+  due = schedule.due(zone, after, count)
   "due\n"
     + due.firings.flat_map(instant => firing_text(zone, instant))
     + if due.has_more { "more\n" } else { "end\n" }
@@ -85,8 +85,8 @@ spec fn next_text(zones: Zones, arguments: [Str]) -> [u8] {
     else => return "error bad-request\n"
   }
 
-  alarm = Alarm { timetable: Timetable { days, times }, if_skipped, if_repeated }
-  due_text(zone.value, alarm, after, count)
+  schedule = Schedule { timetable: Timetable { days, times }, if_skipped, if_repeated }
+  due_text(zone.value, schedule, after, count)
 }
 
 // What follows the tag in the reply to a request that's long enough.

@@ -1,4 +1,4 @@
-// When a caller's schedule fires in a zone. Here it's an Alarm, since a Schedule belongs to a rule.
+// A caller's schedule, and when it fires in a zone. This works out the answer to `next`.
 
 import ./calendar { Instant, LocalTime }
 import ./timeline { Resolution, Timeline }
@@ -7,10 +7,10 @@ import ./timetable { Timetable }
 pub type IfSkipped = jump | drop
 pub type IfRepeated = first | last | both
 
-pub data Alarm { timetable: Timetable, if_skipped: IfSkipped, if_repeated: IfRepeated }
+pub data Schedule { timetable: Timetable, if_skipped: IfSkipped, if_repeated: IfRepeated }
 
 // Whether a local time would fire at an instant, given what `utc` says of it.
-spec fn Alarm.chooses(self, resolution: Resolution, instant: Instant) -> Bool {
+spec fn Schedule.chooses(self, resolution: Resolution, instant: Instant) -> Bool {
   match resolution {
     :skipped(gap) => @if_skipped is :jump and instant == gap.change.at
     :occurs(instants) => instants.has(instant)
@@ -24,13 +24,13 @@ spec fn Alarm.chooses(self, resolution: Resolution, instant: Instant) -> Bool {
 }
 
 // This defines the firings, and has no place for when the caller asked.
-pub spec fn Alarm.is_firing(self, zone: Timeline, instant: Instant) -> Bool {
+pub spec fn Schedule.is_firing(self, zone: Timeline, instant: Instant) -> Bool {
   zone.to_local(instant) is not none and any local: LocalTime {
     @timetable.wants(local) and @chooses(zone.to_universal(local), instant)
   }
 }
 
-fn Alarm.fires_for(self, zone: Timeline, local: LocalTime, instant: Instant) -> Bool {
+fn Schedule.fires_for(self, zone: Timeline, local: LocalTime, instant: Instant) -> Bool {
   claim result == @chooses(zone.to_universal(local), instant)
 
   match zone.to_universal(local) {
@@ -43,7 +43,7 @@ fn Alarm.fires_for(self, zone: Timeline, local: LocalTime, instant: Instant) -> 
   }
 }
 
-fn Alarm.fires_at(self, zone: Timeline, instant: Instant) -> Bool {
+fn Schedule.fires_at(self, zone: Timeline, instant: Instant) -> Bool {
   claim result == @is_firing(zone, instant)
 
   shown = zone.to_local(instant) else return false
@@ -72,7 +72,7 @@ fn Alarm.fires_at(self, zone: Timeline, instant: Instant) -> Bool {
 
 // The next second that might fire: one that shows a wanted time, or else the next change. This goes
 // by instants and not by dates, since clocks that go back can return to an earlier date.
-fn Alarm.candidate_after(self, zone: Timeline, instant: Instant) -> Instant? {
+fn Schedule.candidate_after(self, zone: Timeline, instant: Instant) -> Instant? {
   claim if result is some(next) { next > instant }
   claim every later: Instant {
     if later > instant and @is_firing(zone, later) { result is some(next) and next <= later }
@@ -85,7 +85,7 @@ fn Alarm.candidate_after(self, zone: Timeline, instant: Instant) -> Instant? {
   local.seconds - offset
 }
 
-fn Alarm.firing_after(self, zone: Timeline, after: Instant) -> Instant? {
+fn Schedule.firing_after(self, zone: Timeline, after: Instant) -> Instant? {
   claim if result is some(next) { next > after and @is_firing(zone, next) }
   claim every later: Instant {
     if later > after and @is_firing(zone, later) { result is some(next) and next <= later }
@@ -107,7 +107,7 @@ fn Alarm.firing_after(self, zone: Timeline, after: Instant) -> Instant? {
 pub data Due { firings: List<Instant>, has_more: Bool }
 
 // Returns the next `count` firings after an instant, or as many as there are.
-pub fn Alarm.due(self, zone: Timeline, after: Instant, count: Size) -> Due {
+pub fn Schedule.due(self, zone: Timeline, after: Instant, count: Size) -> Due {
   claim every i in 1..result.firings.size { result.firings[i - 1] < result.firings[i] }
   claim every instant in result.firings { instant > after and @is_firing(zone, instant) }
   claim if result.has_more { result.firings.size == count } else { result.firings.size <= count }
@@ -146,15 +146,15 @@ pub fn Alarm.due(self, zone: Timeline, after: Instant, count: Size) -> Due {
 // Whenever two callers ask, each is told of every firing that the other is, if it's after the
 // second that it asked from, unless it's told that there are more and this one is past its list.
 pub proof fn firings_do_not_depend_on_when_you_ask(
-  alarm: Alarm,
+  schedule: Schedule,
   zone: Timeline,
   asked: Instant,
   count: Size,
   asked_again: Instant,
   count_again: Size,
 ) {
-  spec again = alarm.due(zone, asked_again, count_again)
-  claim every instant in alarm.due(zone, asked, count).firings {
+  spec again = schedule.due(zone, asked_again, count_again)
+  claim every instant in schedule.due(zone, asked, count).firings {
     if instant <= asked_again {
       not again.firings.has(instant)
     } else {
@@ -165,14 +165,19 @@ pub proof fn firings_do_not_depend_on_when_you_ask(
 }
 
 // At each firing the clocks show a wanted time, or have just jumped over one.
-pub proof fn nothing_fires_unasked(alarm: Alarm, zone: Timeline, asked: Instant, count: Size) {
-  claim every instant in alarm.due(zone, asked, count).firings {
+pub proof fn nothing_fires_unasked(
+  schedule: Schedule,
+  zone: Timeline,
+  asked: Instant,
+  count: Size,
+) {
+  claim every instant in schedule.due(zone, asked, count).firings {
     before = instant - 1 + zone.setting_at(instant - 1).offset
     shown = instant + zone.setting_at(instant).offset
     any local: LocalTime {
-      alarm.timetable.wants(local)
+      schedule.timetable.wants(local)
         and (local.seconds == shown
-          or (alarm.if_skipped is :jump and before < local.seconds < shown))
+          or (schedule.if_skipped is :jump and before < local.seconds < shown))
     }
   }
 }
