@@ -3,7 +3,7 @@
 import time { Date, Day }
 
 // Monday is 1, as it is for a Date.
-type Weekday = Int where 1 <= it <= 7
+type WeekdayNumber = Int where 1 <= it <= 7
 const weekday_names: [Str; 7] = ["mon", "tue", "wed", "thu", "fri", "sat", "sun"]
 
 // Which of a month's Mondays is meant, or of any other weekday.
@@ -11,14 +11,14 @@ type Ordinal = Int where 1 <= it <= 5
 
 type Item =
   | daily
-  | weekday(Weekday)
-  | range(Weekday, Weekday)  // This wraps round from Sunday to Monday.
+  | weekday(WeekdayNumber)
+  | range(WeekdayNumber, WeekdayNumber)  // This wraps round from Sunday to Monday.
   | day(Day)
   | last_day
-  | nth(Ordinal, Weekday)
-  | last(Weekday)
+  | nth(Ordinal, WeekdayNumber)
+  | last(WeekdayNumber)
 
-spec fn name_of(weekday: Weekday) -> [u8] {
+spec fn name_of(weekday: WeekdayNumber) -> [u8] {
   match weekday {
     1 => "mon"
     2 => "tue"
@@ -57,8 +57,8 @@ spec fn is_picked(date: Date, item: Item) -> Bool {
   }
 }
 
-fn parse_weekday(word: Str) -> Weekday? {
-  claim every weekday: Weekday {
+fn parse_weekday(word: Str) -> WeekdayNumber? {
+  claim every weekday: WeekdayNumber {
     (result == some(weekday)) == (word.bytes == name_of(weekday))
   }
 

@@ -5,9 +5,9 @@ import ./compile
 import ./protocol
 
 type Hours = Int where -12 <= it <= 14
-type Weekday = Int where 1 <= it <= 7
+type WeekdayNumber = Int where 1 <= it <= 7
 type Day = Int where 1 <= it <= 28
-type When = on(Day) | last(Weekday) | from(Weekday, Day) | until(Weekday, Day)
+type When = on(Day) | last(WeekdayNumber) | from(WeekdayNumber, Day) | until(WeekdayNumber, Day)
 type Basis = w | s | u
 type Saved = Int where -1 <= it <= 2
 data Rule { when: When, hour: time.Hour, basis: Basis, saved: Saved }
