@@ -18,12 +18,14 @@ const max_growth = 3
 // Callers pad their requests with spaces to this many bytes.
 const padded_size = 300
 
-// How many upcoming changes a caller asks for. Twenty always fit in one datagram.
-type Count = Int where 0 <= it <= 20
+// The most that a caller can ask for, so that a reply is within what a padded request allows. A
+// firing's line is longer than a change's, so fewer fit.
+const max_listed_changes = 20
+const max_listed_firings = 14
 const default_count = 2
 
-// A firing's line is longer than a change's, so fewer fit.
-type FiringCount = Int where 0 <= it <= 14
+type ChangeCount = Int where 0 <= it <= max_listed_changes
+type FiringCount = Int where 0 <= it <= max_listed_firings
 
 type Command = local | utc | next
 
@@ -42,15 +44,6 @@ fn is_tag(word: Str) -> Bool {
   word.size <= max_tag_size and word.bytes.all(byte => byte.is_letter() or byte.is_digit())
 }
 
-fn read_instant(word: Str) -> Instant fails Refusal {
-  seconds = word.to_int() else fail :bad_time
-  Instant.of(seconds) else fail :out_of_range
-}
-
-fn read_count(word: Str) -> Count fails Refusal {
-  Count.of(word.to_int() else fail :bad_count) else fail :bad_count
-}
-
 fn describe(setting: Setting) -> Text {
   claim result + "\n" == setting_text(setting) and result.size <= 27
 
@@ -64,7 +57,7 @@ fn line(instant: Int, setting: Setting) -> Text {
   "{instant} {describe(setting)}\n"
 }
 
-fn answer_local(zone: Timeline, instant: Instant, count: Count) -> Text fails Refusal {
+fn write_local(zone: Timeline, instant: Instant, count: ChangeCount) -> Text fails Refusal {
   claim if succeeds { result == local_text(zone, instant, count) }
   claim if fails refusal { refusal is :out_of_range and zone.to_local(instant) is none }
   claim if succeeds { result.size <= 883 }
@@ -86,7 +79,7 @@ fn answer_local(zone: Timeline, instant: Instant, count: Count) -> Text fails Re
   text
 }
 
-fn answer_utc(zone: Timeline, local: LocalTime) -> Text {
+fn write_utc(zone: Timeline, local: LocalTime) -> Text {
   claim result == utc_text(zone, local)
   claim result.size <= 883
 
@@ -113,7 +106,7 @@ fn firing_line(zone: Timeline, instant: Instant) -> Text {
   "{instant} {local.format()} {describe(zone.setting_at(instant))}\n"
 }
 
-fn list_firings(zone: Timeline, schedule: Schedule, after: Instant, count: FiringCount) -> Text {
+fn write_next(zone: Timeline, schedule: Schedule, after: Instant, count: FiringCount) -> Text {
   claim result == due_text(zone, schedule, after, count)
   claim result.size <= 883
 
@@ -130,25 +123,58 @@ fn list_firings(zone: Timeline, schedule: Schedule, after: Instant, count: Firin
   text
 }
 
-// The words are read from left to right, since the first bad one decides the error.
+fn read_zone(zones: Zones, name: Str) -> read Timeline fails Refusal {
+  (zones.get(name) else fail :unknown_zone).value
+}
+
+fn read_instant(word: Str) -> Instant fails Refusal {
+  seconds = word.to_int() else fail :bad_time
+  Instant.of(seconds) else fail :out_of_range
+}
+
+fn read_count(word: Str?, limit: Size) -> Size fails Refusal {
+  count = (word else return default_count).to_int() else fail :bad_count
+  if not 0 <= count <= limit { fail :bad_count }
+  count
+}
+
+// Each command reads its words, and then has its answer written. The first check to fail decides
+// the error, so callers can see their order.
+
+fn answer_local(zones: Zones, arguments: [Str]) -> Text fails Refusal {
+  if arguments.size < 2 { fail :bad_request }
+  zone = read_zone(zones, arguments[0])
+  if arguments.size > 3 { fail :bad_request }
+  instant = read_instant(arguments[1])
+  count = read_count(arguments.get(2), max_listed_changes)
+  write_local(zone, instant, count)
+}
+
+fn answer_utc(zones: Zones, arguments: [Str]) -> Text fails Refusal {
+  if arguments.size < 2 { fail :bad_request }
+  zone = read_zone(zones, arguments[0])
+  if arguments.size > 2 { fail :bad_request }
+  local = LocalTime.parse(arguments[1]) else fail :bad_time
+  write_utc(zone, local)
+}
+
 fn answer_next(zones: Zones, arguments: [Str]) -> Text fails Refusal {
   claim if succeeds { result == next_text(zones, arguments) and result.size <= 883 }
   claim if fails refusal {
     next_text(zones, arguments) == "error " + refusal.code + "\n"
   }
 
-  if not (4 <= arguments.size <= 7) { fail :bad_request }
-  zone = (zones.get(arguments[0]) else fail :unknown_zone).value
+  if not 4 <= arguments.size <= 7 { fail :bad_request }
+  zone = read_zone(zones, arguments[0])
   after = read_instant(arguments[1])
   if zone.to_local(after) is none { fail :out_of_range }
   days = Days.parse(arguments[2]) else fail :bad_days
   times = timetable.parse_times(arguments[3]) else fail :bad_time
-  asked = if arguments.get(4) is some(word) { read_count(word) } else { default_count }
-  count = FiringCount.of(asked) else fail :bad_count
+  count = read_count(arguments.get(4), max_listed_firings)
   if_skipped = IfSkipped.from_name(arguments.get(5) else "jump") else fail :bad_request
   if_repeated = IfRepeated.from_name(arguments.get(6) else "first") else fail :bad_request
   schedule = Schedule { timetable: Timetable { days, times }, if_skipped, if_repeated }
-  list_firings(zone, schedule, after, count)
+  write_next(zone, schedule, after, count)
 }
 
 // Answers the words that follow a request's tag.
@@ -162,15 +188,10 @@ fn answer(zones: Zones, words: [Str]) -> Text fails Refusal {
 
   [verb, ..] = words else fail :bad_request
   command = Command.from_name(verb) else fail :unknown_command
-  arguments = words[1..]
-  if command is :next { return answer_next(zones, arguments) }
-  [name, _, ..] = arguments else fail :bad_request
-  zone = (zones.get(name) else fail :unknown_zone).value
-  match (command, arguments[1..]) {
-    (:local, [instant]) => answer_local(zone, read_instant(instant), default_count)
-    (:local, [instant, count]) => answer_local(zone, read_instant(instant), read_count(count))
-    (:utc, [local]) => answer_utc(zone, LocalTime.parse(local) else fail :bad_time)
-    else => fail :bad_request
+  match command {
+    :local => answer_local(zones, words[1..])
+    :utc => answer_utc(zones, words[1..])
+    :next => answer_next(zones, words[1..])
   }
 }
 
