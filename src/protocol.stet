@@ -60,7 +60,7 @@ fn line(instant: Int, setting: Setting) -> Text {
 fn write_local(zone: Timeline, instant: Instant, count: ChangeCount) -> Text fails Refusal {
   claim if succeeds { result == local_text(zone, instant, count) }
   claim if fails refusal { refusal is :out_of_range and zone.to_local(instant) is none }
-  claim if succeeds { result.size <= 883 }
+  claim if succeeds { fits_after_any_tag(result) }
 
   local = zone.to_local(instant) else fail :out_of_range
   upcoming = zone.upcoming(instant, count)
@@ -81,7 +81,7 @@ fn write_local(zone: Timeline, instant: Instant, count: ChangeCount) -> Text fai
 
 fn write_utc(zone: Timeline, local: LocalTime) -> Text {
   claim result == utc_text(zone, local)
-  claim result.size <= 883
+  claim fits_after_any_tag(result)
 
   match zone.to_universal(local) {
     :occurs(instants) => {
@@ -107,8 +107,8 @@ fn firing_line(zone: Timeline, instant: Instant) -> Text {
 }
 
 fn write_next(zone: Timeline, schedule: Schedule, after: Instant, count: FiringCount) -> Text {
-  claim result == due_text(zone, schedule, after, count)
-  claim result.size <= 883
+  claim result == next_text(zone, schedule, after, count)
+  claim fits_after_any_tag(result)
 
   due = schedule.due(zone, after, count)
   var text = "due\n"
@@ -142,6 +142,10 @@ fn read_count(word: Str?, limit: Size) -> Size fails Refusal {
 // the error, so callers can see their order.
 
 fn answer_local(zones: Zones, arguments: [Str]) -> Text fails Refusal {
+  spec expected = local_answer(zones, arguments)
+  claim if succeeds { result == expected and fits_after_any_tag(result) }
+  claim if fails refusal { expected == "error " + refusal.code + "\n" }
+
   if arguments.size < 2 { fail :bad_request }
   zone = read_zone(zones, arguments[0])
   if arguments.size > 3 { fail :bad_request }
@@ -151,6 +155,10 @@ fn answer_local(zones: Zones, arguments: [Str]) -> Text fails Refusal {
 }
 
 fn answer_utc(zones: Zones, arguments: [Str]) -> Text fails Refusal {
+  spec expected = utc_answer(zones, arguments)
+  claim if succeeds { result == expected and fits_after_any_tag(result) }
+  claim if fails refusal { expected == "error " + refusal.code + "\n" }
+
   if arguments.size < 2 { fail :bad_request }
   zone = read_zone(zones, arguments[0])
   if arguments.size > 2 { fail :bad_request }
@@ -159,10 +167,9 @@ fn answer_utc(zones: Zones, arguments: [Str]) -> Text fails Refusal {
 }
 
 fn answer_next(zones: Zones, arguments: [Str]) -> Text fails Refusal {
-  claim if succeeds { result == next_text(zones, arguments) and result.size <= 883 }
-  claim if fails refusal {
-    next_text(zones, arguments) == "error " + refusal.code + "\n"
-  }
+  spec expected = next_answer(zones, arguments)
+  claim if succeeds { result == expected and fits_after_any_tag(result) }
+  claim if fails refusal { expected == "error " + refusal.code + "\n" }
 
   if not 4 <= arguments.size <= 7 { fail :bad_request }
   zone = read_zone(zones, arguments[0])
@@ -182,9 +189,7 @@ fn answer(zones: Zones, words: [Str]) -> Text fails Refusal {
   spec expected = answer_text(zones, words)
   claim if succeeds { result == expected }
   claim if fails refusal { expected == "error " + refusal.code + "\n" }
-
-  // With a tag of 16 bytes and a space, that makes 900, which a request of 300 bytes allows.
-  claim if succeeds { result.size <= 883 }
+  claim if succeeds { fits_after_any_tag(result) }
 
   [verb, ..] = words else fail :bad_request
   command = Command.from_name(verb) else fail :unknown_command

@@ -54,14 +54,33 @@ spec fn firing_text(zone: Timeline, instant: Instant) -> [u8] {
   signed_decimal(instant) + " " + local.format() + " " + setting_text(zone.setting_at(instant))
 }
 
-spec fn due_text(zone: Timeline, schedule: Schedule, after: Instant, count: Size) -> [u8] {
+spec fn next_text(zone: Timeline, schedule: Schedule, after: Instant, count: Size) -> [u8] {
   due = schedule.due(zone, after, count)
   "due\n"
     + due.firings.flat_map(instant => firing_text(zone, instant))
     + if due.has_more { "more\n" } else { "end\n" }
 }
 
-spec fn next_text(zones: Zones, arguments: [Str]) -> [u8] {
+spec fn local_answer(zones: Zones, arguments: [Str]) -> [u8] {
+  if arguments.size < 2 { return "error bad-request\n" }
+  zone = zones.get(arguments[0]) else return "error unknown-zone\n"
+  if arguments.size > 3 { return "error bad-request\n" }
+  seconds = arguments[1].to_int() else return "error bad-time\n"
+  instant = Instant.of(seconds) else return "error out-of-range\n"
+  count = (if arguments.size == 3 { arguments[2].to_int() } else { some(2) })
+    else return "error bad-count\n"
+  if 0 <= count <= 20 { local_text(zone.value, instant, count) } else { "error bad-count\n" }
+}
+
+spec fn utc_answer(zones: Zones, arguments: [Str]) -> [u8] {
+  if arguments.size < 2 { return "error bad-request\n" }
+  zone = zones.get(arguments[0]) else return "error unknown-zone\n"
+  if arguments.size > 2 { return "error bad-request\n" }
+  local = LocalTime.parse(arguments[1]) else return "error bad-time\n"
+  utc_text(zone.value, local)
+}
+
+spec fn next_answer(zones: Zones, arguments: [Str]) -> [u8] {
   if arguments.size < 4 or arguments.size > 7 { return "error bad-request\n" }
   zone = zones.get(arguments[0]) else return "error unknown-zone\n"
   seconds = arguments[1].to_int() else return "error bad-time\n"
@@ -86,31 +105,22 @@ spec fn next_text(zones: Zones, arguments: [Str]) -> [u8] {
   }
 
   schedule = Schedule { timetable: Timetable { days, times }, if_skipped, if_repeated }
-  due_text(zone.value, schedule, after, count)
+  next_text(zone.value, schedule, after, count)
 }
 
 // What follows the tag in the reply to a request that's long enough.
 spec fn answer_text(zones: Zones, words: [Str]) -> [u8] {
   if words.size == 0 { return "error bad-request\n" }
-  verb = words[0]
-  arguments = words[1..]
-  if not is_command(verb) { return "error unknown-command\n" }
-  if verb == "next" { return next_text(zones, arguments) }
-  is_local = verb == "local"
-  if arguments.size < 2 { return "error bad-request\n" }
-  zone = zones.get(arguments[0]) else return "error unknown-zone\n"
-  if arguments.size > (if is_local { 3 } else { 2 }) { return "error bad-request\n" }
-  if not is_local {
-    local = LocalTime.parse(arguments[1]) else return "error bad-time\n"
-    return utc_text(zone.value, local)
+  match words[0] {
+    "local" => local_answer(zones, words[1..])
+    "utc" => utc_answer(zones, words[1..])
+    "next" => next_answer(zones, words[1..])
+    else => "error unknown-command\n"
   }
-
-  seconds = arguments[1].to_int() else return "error bad-time\n"
-  instant = Instant.of(seconds) else return "error out-of-range\n"
-  count = (if arguments.size == 3 { arguments[2].to_int() } else { some(2) })
-    else return "error bad-count\n"
-  if 0 <= count <= 20 { local_text(zone.value, instant, count) } else { "error bad-count\n" }
 }
+
+// With a tag of 16 bytes and a space, 883 bytes make 900, which a request of 300 bytes allows.
+spec fn fits_after_any_tag(text: [u8]) -> Bool { text.size <= 883 }
 
 spec fn full_reply(zones: Zones, words: [Str]) -> [u8] {
   require is_request(words)
