@@ -248,10 +248,10 @@ pub proof fn a_round_trip_keeps_the_second(
   spec out = there.words().list()
   spec home = back.words().list()
 
-  require there.size >= 300 and is_request(out)
+  require there.size >= 300 and begins_with_tag(out)
   require out.size == 4 or (out.size == 5 and out[4].to_int() is some(count) and 0 <= count <= 20)
   require out[1] == "local" and out[2] == name and out[3].to_int() == some(instant)
-  require back.size >= 300 and is_request(home) and home.size == 4
+  require back.size >= 300 and begins_with_tag(home) and home.size == 4
   require home[1] == "utc" and home[2] == name and home[3] == local.format()
   require zones.get(name) is some(zone) and zone.to_local(instant) == some(local)
 
@@ -268,7 +268,7 @@ pub proof fn a_round_trip_keeps_the_second(
 pub proof fn a_wrong_command_is_reported(zones: Zones, request: Str) {
   spec words = request.words().list()
 
-  require request.size >= 300 and request.bytes.ends_with(" ") and is_request(words)
+  require request.size >= 300 and request.bytes.ends_with(" ") and begins_with_tag(words)
 
   claim if words.size == 1 {
     reply_to(zones, request) is some(reply) and reply == words[0] + " error bad-request\n"
@@ -297,8 +297,8 @@ pub proof fn no_reply_is_answered(zones: Zones, other_zones: Zones, datagram: St
   if reply_to(zones, datagram) is some(reply) {
     words = datagram.words().list()
     body = reply.bytes[words[0].size + 1..]
-    answer_is_no_request(zones, words[1..])
-    prove reply == words[0] + " " + body and is_no_request(body)
+    answer_has_no_command_or_padding(zones, words[1..])
+    prove reply == words[0] + " " + body and has_no_command_or_padding(body)
     second_word_begins(words[0], body)
   }
 }

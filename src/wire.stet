@@ -2,7 +2,7 @@
 
 part of protocol
 
-spec fn is_request(words: [Str]) -> Bool {
+spec fn begins_with_tag(words: [Str]) -> Bool {
   words.size >= 1
     and words[0].size <= 16
     and (every byte in words[0].bytes { byte is '0'..='9' | 'A'..='Z' | 'a'..='z' })
@@ -11,7 +11,7 @@ spec fn is_request(words: [Str]) -> Bool {
 spec fn is_command(word: Str) -> Bool { word == "local" or word == "utc" or word == "next" }
 
 spec fn is_owed_a_reply(datagram: [u8], words: [Str]) -> Bool {
-  is_request(words)
+  begins_with_tag(words)
     and ((words.size >= 2 and is_command(words[1]))
       or (datagram.size >= 300 and datagram.ends_with(" ")))
 }
@@ -123,13 +123,13 @@ spec fn answer_text(zones: Zones, words: [Str]) -> [u8] {
 spec fn fits_after_any_tag(text: [u8]) -> Bool { text.size <= 883 }
 
 spec fn full_reply(zones: Zones, words: [Str]) -> [u8] {
-  require is_request(words)
+  require begins_with_tag(words)
 
   words[0] + " " + answer_text(zones, words[1..])
 }
 
 spec fn reply_text(zones: Zones, words: [Str], request_size: Int) -> [u8] {
-  require is_request(words)
+  require begins_with_tag(words)
 
   full = full_reply(zones, words)
   if full.size <= 3 * request_size { return full }

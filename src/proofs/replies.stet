@@ -44,19 +44,21 @@ proof fn second_word_begins(tag: [u8], body: [u8]) {
   claim words.size >= 2 and begins_with_no_command(words[1])
 }
 
-// Whether what follows a tag has neither a command nor padding.
-spec fn is_no_request(body: [u8]) -> Bool { begins_with_no_command(body) and body.ends_with("\n") }
-
-proof fn utc_is_no_request(zone: Timeline, local: LocalTime) {
-  claim is_no_request(utc_text(zone, local))
+// This is about what follows a tag. Text that ends in a line feed isn't padded.
+spec fn has_no_command_or_padding(body: [u8]) -> Bool {
+  begins_with_no_command(body) and body.ends_with("\n")
 }
 
-proof fn answer_is_no_request(zones: Zones, words: [Str]) {
-  claim is_no_request(answer_text(zones, words))
+proof fn utc_has_no_command_or_padding(zone: Timeline, local: LocalTime) {
+  claim has_no_command_or_padding(utc_text(zone, local))
+}
+
+proof fn answer_has_no_command_or_padding(zones: Zones, words: [Str]) {
+  claim has_no_command_or_padding(answer_text(zones, words))
 
   if words.size >= 3
       and zones.get(words[1]) is some(zone)
       and LocalTime.parse(words[2]) is some(local) {
-    utc_is_no_request(zone.value, local)
+    utc_has_no_command_or_padding(zone.value, local)
   }
 }
