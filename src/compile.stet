@@ -8,12 +8,6 @@ import ./rule_set { Turn, RuleSet }
 import ./source { Era, Mistake, Source }
 import ./timeline { Abbreviation, Change, Setting, Timeline, max_abbreviation_size }
 
-// A local time can recur once for each change within a day of it, and one reply lists them all.
-const max_changes_in_two_days = 20
-
-// Other callers wait while a schedule that never fires is tried at every change.
-const max_changes_in_a_year = 48
-
 fn mistake(era: Era, message: Str) -> Mistake { Mistake { line: era.line, message } }
 
 // Writes an offset as +01, +0545 or -002521, whichever is shortest.
@@ -185,21 +179,7 @@ fn record(edit zone: Timeline, era: Era, take change: Change) {
     return
   }
 
-  if zone.changes.get(zone.changes.size - max_changes_in_two_days) is some(earlier)
-      and change.at - earlier.at < 2 * calendar.seconds_per_day {
-    fail mistake(era, "the clocks change over {max_changes_in_two_days} times in two days")
-  }
-
-  // The world's rules have millions of changes, so years are worked out only if they might match.
-  if zone.changes.get(zone.changes.size - max_changes_in_a_year) is some(earlier)
-      and change.at - earlier.at < 366 * calendar.seconds_per_day {
-    year = calendar.year_of(change.at)
-    if calendar.year_of(earlier.at) == year {
-      fail mistake(era, "the clocks change over {max_changes_in_a_year} times in the year {year}")
-    }
-  }
-
-  if not zone.add(change) { panic("changes are recorded in order") }
+  zone.add(change) catch e { fail mistake(era, e.message) }
 }
 
 fn record_all(edit zone: Timeline, era: Era, take changes: List<Change>) {

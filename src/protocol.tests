@@ -6,8 +6,8 @@ fn sample_zones() -> Zones {
   winter = Frozen.of(Setting { offset: 3600, abbreviation: "CET", is_daylight: false })
   summer = Frozen.of(Setting { offset: 7200, abbreviation: "CEST", is_daylight: true })
   var paris = Timeline(winter)
-  expect paris.add(Change { at: 1_806_195_600, setting: summer })
-  expect paris.add(Change { at: 1_824_944_400, setting: winter })
+  paris.add(Change { at: 1_806_195_600, setting: summer })
+  paris.add(Change { at: 1_824_944_400, setting: winter })
   Map.of_pairs([("Europe/Paris", Frozen.of(paris))])
 }
 

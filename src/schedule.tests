@@ -12,7 +12,7 @@ fn setting(offset: Offset) -> Frozen<Setting> {
 // Starts at offset 0. Each pair is a change's instant and its new offset.
 fn zone_of(changes: [(Int, Offset)]) -> Timeline {
   var zone = Timeline(setting(0))
-  for (at, offset) in changes { expect zone.add(Change { at, setting: setting(offset) }) }
+  for (at, offset) in changes { zone.add(Change { at, setting: setting(offset) }) }
   zone
 }
 

@@ -4,6 +4,15 @@ part proofs/years
 
 import ./calendar { Instant, LocalTime, Offset, UnixSecond, seconds_per_day }
 
+// The next two are the limits on a zone's changes, which `check_limits` enforces. Claims spell out
+// their own numbers, so that a slip here can't change them too.
+
+// A local time can recur once for each change within a day of it, and one reply lists them all.
+const max_changes_in_two_days = 20
+
+// Other callers wait while a schedule that never fires is tried at every change.
+const max_changes_in_a_year = 48
+
 pub const max_abbreviation_size = 16
 
 // It's one word of a reply, and a short one.
@@ -26,12 +35,13 @@ pub type Timeline { pub readonly first: Frozen<Setting>, pub readonly changes: L
     change.setting.value != if i == 0 { @first.value } else { @changes[i - 1].setting.value }
   }
 
-  // These two limit the size of a reply: no two days have over 20 changes, and none is later than
-  // a day after the end of 9999.
-  claim every i in 20..@changes.size { @changes[i].at - @changes[i - 20].at >= 2 * 86_400 }
+  // None is over a day after the end of 9999, which limits the size of a reply's lines.
   claim every change in @changes { change.at <= 253_402_387_199 }
 
-  // This limits the time of a request, which may have to look at every change.
+  // No two days have over 20 changes, which is `max_changes_in_two_days`.
+  claim every i in 20..@changes.size { @changes[i].at - @changes[i - 20].at >= 2 * 86_400 }
+
+  // No year has over 48, which is `max_changes_in_a_year`.
   claim every year: Int {
     @changes.count(change => calendar.is_in_year(change.at, year)) <= 48
   }
@@ -44,31 +54,51 @@ pub spec fn is_in_order(changes: [Change]) -> Bool {
 
 pub fn Timeline.new(take first: Frozen<Setting>) -> Timeline { Timeline { first, changes: [] } }
 
-// Returns false unless the change is later than all the others.
-pub fn Timeline.add(edit self, take change: Change) -> Bool {
+// Which limit a change would break, in words for whoever wrote the rules.
+pub data TooManyChanges { message: Text }
+
+// Fails if one more change, at this second, would break a limit.
+fn Timeline.check_limits(self, at: UnixSecond) fails TooManyChanges {
+  if @changes.get(@changes.size - max_changes_in_two_days) is some(earlier)
+      and at - earlier.at < 2 * seconds_per_day {
+    message = "the clocks change over {max_changes_in_two_days} times in two days"
+    fail TooManyChanges { message }
+  }
+
+  // The world's rules have millions of changes, so years are worked out only if they might match.
+  if @changes.get(@changes.size - max_changes_in_a_year) is some(earlier)
+      and at - earlier.at < 366 * seconds_per_day {
+    year = calendar.year_of(at)
+    if calendar.year_of(earlier.at) == year {
+      message = "the clocks change over {max_changes_in_a_year} times in the year {year}"
+      fail TooManyChanges { message }
+    }
+  }
+}
+
+// The change has to be the latest, be in range and alter something.
+pub fn Timeline.add(edit self, take change: Change) fails TooManyChanges {
+  require if @changes.last() is some(last) { last.at < change.at }
   proved require change.at <= calendar.last_instant
   proved require change.setting.value != @setting_at(change.at)
-  proved require if @changes.size >= 20 {
-    change.at - @changes[@changes.size - 20].at >= 2 * 86_400
-  }
 
-  proved require if @changes.size >= 48 {
-    not calendar.is_in_year(@changes[@changes.size - 48].at, calendar.year_of(change.at))
-  }
-
-  claim result == every earlier in old @changes { earlier.at < change.at }
-  claim @changes == if result { old @changes + [change] } else { old @changes }
+  // It fails only if it would be the 21st change in two days, or the 49th in its year.
+  spec before = old @changes
+  claim fails
+    == ((before.size >= 20 and change.at - before[before.size - 20].at < 2 * 86_400)
+      or (before.size >= 48
+        and calendar.is_in_year(before[before.size - 48].at, calendar.year_of(change.at))))
+  claim @changes == if succeeds { before + [change] } else { before }
   claim @first == old @first
 
-  if @changes.last() is some(last) and last.at >= change.at { return false }
+  @check_limits(change.at)
   prove every year: Int {
-    (@changes + [change]).count(each => calendar.is_in_year(each.at, year)) <= 48
+    (@changes + [change]).count(each => calendar.is_in_year(each.at, year)) <= max_changes_in_a_year
   } by {
     has_room_in_year(@changes, change, year)
   }
 
   @changes.push(change)
-  true
 }
 
 fn Timeline.period_at(self, instant: Int) -> Size {
@@ -167,6 +197,8 @@ fn Timeline.instants_of(self, local: LocalTime) -> List<Instant> {
   }
 
   claim every i in 1..result.size { result[i - 1] < result[i] }
+
+  // The 20 changes of `max_changes_in_two_days` divide those days into 21 periods.
   claim result.size <= 21
 
   // An offset is less than a day, so only the periods within a day can show this time.
@@ -220,6 +252,7 @@ fn Timeline.gap_over(self, local: LocalTime) -> Gap {
 }
 
 pub fn Timeline.to_universal(self, local: LocalTime) -> Resolution {
+  // 21 is one more than `max_changes_in_two_days`.
   claim if result is :occurs(instants) {
     1 <= instants.size <= 21
       and (every i in 1..instants.size { instants[i - 1] < instants[i] })

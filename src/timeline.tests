@@ -1,3 +1,6 @@
+import sim
+import tasks
+
 fn setting(offset: Offset) -> Frozen<Setting> {
   Frozen.of(Setting { offset, abbreviation: "X", is_daylight: false })
 }
@@ -5,7 +8,7 @@ fn setting(offset: Offset) -> Frozen<Setting> {
 // Starts at offset 0. Each pair is a change's instant and its new offset.
 fn timeline_of(changes: [(Int, Offset)]) -> Timeline {
   var timeline = Timeline(setting(0))
-  for (at, offset) in changes { expect timeline.add(Change { at, setting: setting(offset) }) }
+  for (at, offset) in changes { timeline.add(Change { at, setting: setting(offset) }) }
   timeline
 }
 
@@ -16,10 +19,13 @@ test "a change holds from its own second" {
     == [0, 3600, 3600, 0]
 }
 
-test "a change that isn't later than the last is refused" {
-  var timeline = summer()
-  expect not timeline.add(Change { at: each(50_000, 20_000), setting: setting(60) })
-  expect timeline.changes.size == 2
+test "a change that isn't later than the last is never added, since its caller has a bug" {
+  sim.allow_panics(1)
+  change = Change { at: each(50_000, 20_000), setting: setting(60) }
+  expect tasks.isolated(() => {
+    var timeline = summer()
+    timeline.add(change)
+  }) fails tasks.StopReport { reason: :panic, .. }
 }
 
 fn next_instants(instant: Instant, count: Size) -> (List<Int>, Bool) {
