@@ -3,7 +3,7 @@
 import random
 import time { Date }
 import ./compile { Zones }
-import ./protocol
+import ./helpers { ask }
 
 const names: [Str; 7] = ["mon", "tue", "wed", "thu", "fri", "sat", "sun"]
 
@@ -24,12 +24,6 @@ fn items_picking(date: Date) -> List<Text> {
   }
 
   items
-}
-
-// The lines of a reply, without the tag.
-fn ask(zones: Zones, request: Str) -> List<Text> {
-  reply = protocol.reply_to(zones, "1 {request}".pad_end(300)) else panic("a request is answered")
-  reply[2..].lines().map(line => "{line}")
 }
 
 // Returns none if the instant is out of range.

@@ -4,7 +4,7 @@
 import random
 import time
 import ./compile
-import ./protocol
+import ./helpers { ask }
 
 // Tick 0 is this midnight, universal time.
 table Epoch | date: Str     | instant: Int {
@@ -207,8 +207,8 @@ fn written(seconds: Int) -> Text? {
 }
 
 fn Diary.local_reply(self, now: Int, second: Int) -> List<Text> {
-  local = written(@instant(now + @faces[now].ahead) + second) else return ["1 error out-of-range"]
-  heading: List<Text> = ["1 ok {local} {@setting(now)}"]
+  local = written(@instant(now + @faces[now].ahead) + second) else return ["error out-of-range"]
+  heading: List<Text> = ["ok {local} {@setting(now)}"]
   heading + @changes_after(now) + ["end"]
 }
 
@@ -223,20 +223,15 @@ fn Diary.utc_reply(self, reading: Int, second: Int) -> List<Text> {
     var i = 0
     while i + @faces[i].ahead < reading { i += 1 }
     jump = (@faces[i].ahead - @faces[i - 1].ahead) * @pace
-    return ["1 skipped {jump}", "{@instant(i)} {@setting(i)}"]
+    return ["skipped {jump}", "{@instant(i)} {@setting(i)}"]
   }
 
-  lines.insert(0, if lines.size == 1 { "1 unique" } else { "1 repeated" })
+  lines.insert(0, if lines.size == 1 { "unique" } else { "repeated" })
   lines
 }
 
 fn World.diary(self) -> Diary fails Fault {
   Diary { start: @epoch.instant + first_tick * @pace, pace: @pace, faces: @faces() }
-}
-
-fn ask(zones: compile.Zones, request: Str) -> List<Text> {
-  reply = protocol.reply_to(zones, "1 {request}".pad_end(300)) else panic("a request is answered")
-  reply.lines().map(line => "{line}")
 }
 
 test "each tick's first and last second convert both ways as the clock says" (seed: u64) {

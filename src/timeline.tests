@@ -1,16 +1,6 @@
 import sim
 import tasks
-
-fn setting(offset: Offset) -> Frozen<Setting> {
-  Frozen.of(Setting { offset, abbreviation: "X", is_daylight: false })
-}
-
-// Starts at offset 0. Each pair is a change's instant and its new offset.
-fn timeline_of(changes: [(Int, Offset)]) -> Timeline {
-  var timeline = Timeline(setting(0))
-  for (at, offset) in changes { timeline.add(Change { at, setting: setting(offset) }) }
-  timeline
-}
+import ./helpers { setting, timeline_of }
 
 fn summer() -> Timeline { timeline_of([(10_000, 3600), (50_000, 0)]) }
 

@@ -2,7 +2,7 @@
 // obeys each rule when it reads that rule's time. It shares no code with the server.
 import time
 import ./compile
-import ./protocol
+import ./helpers { ask }
 
 type Hours = Int where -12 <= it <= 14
 type WeekdayNumber = Int where 1 <= it <= 7
@@ -69,11 +69,6 @@ fn tick(standard: Hours, rules: [Rule; 3]) -> List<Int> {
 
 fn wall(hour: Int) -> Text { time.format(Moment.from_seconds(hour * 3600))[..19] }
 
-fn ask(zones: compile.Zones, request: Str) -> List<Text> {
-  reply = protocol.reply_to(zones, "1 {request}".pad_end(300)) else panic("a request is answered")
-  reply.lines().map(line => "{line}")
-}
-
 test "the server agrees with a ticking clock" (standard: Hours, rules: [Rule; 3]) {
   var text = "Zone Z {standard} R X\n"
   for i, rule in rules {
@@ -103,14 +98,14 @@ test "the server agrees with a ticking clock" (standard: Hours, rules: [Rule; 3]
   for change in changes {
     for hour in change - 4..change + 4 {
       expect ask(zones, "local Z {hour * 3600} 0")[0]
-        == "1 ok {wall(hour + offsets[hour])} {settings[offsets[hour]]}"
+        == "ok {wall(hour + offsets[hour])} {settings[offsets[hour]]}"
 
       reading = hour + offsets[change - 1]
       hours = List.filled_by(48, i => hour - 24 + i).filter(each => each + offsets[each] == reading)
       heading = match hours.size {
-        0 => "1 skipped {(offsets[change] - offsets[change - 1]) * 3600}"
-        1 => "1 unique"
-        else => "1 repeated"
+        0 => "skipped {(offsets[change] - offsets[change - 1]) * 3600}"
+        1 => "unique"
+        else => "repeated"
       }
 
       listed: List<Int> = if hours.is_empty() { [change] } else { hours }
