@@ -1,5 +1,5 @@
 import time
-import ./protocol
+import ./helpers { ask, zone_changing_at }
 
 fn shown(setting: Setting) -> Text {
   "{setting.offset} {setting.abbreviation}{if setting.is_daylight { " dst" } else { "" }}"
@@ -73,9 +73,7 @@ test "an abbreviation can have 16 bytes and no more, however it's put together" 
 
 // Changes 20 times in the first minutes of 1970, and then once more at this universal time.
 fn crowded_zone(last: Str) -> Text {
-  var text = "Zone Z "
-  for i in 0..20 { text.add("0 - A{i} 1970 Jan 1 0:{i}u\n") }
-  text + "0 - B 1970 Jan {last}u\n0 - C\n"
+  zone_changing_at(List.filled_by(20, i => "1970 Jan 1 0:{i}u") + ["1970 Jan {last}u"])
 }
 
 test "a 21st change has to come two whole days after the first" {
@@ -86,9 +84,8 @@ test "a 21st change has to come two whole days after the first" {
 
 // Changes at the first universal time, 47 times in the middle of the year, and then at the last.
 fn busy_year(year: Int, offset: Int, first: Str, last: Str) -> Text {
-  var text = "Zone Z {offset} - A {year} {first}u\n"
-  for i in 0..47 { text.add("{offset} - A{i} {year} Jun 1 {i * 12}u\n") }
-  text + "{offset} - B {year} {last}u\n{offset} - C\n"
+  middle = List.filled_by(47, i => "{year} Jun 1 {i * 12}u")
+  zone_changing_at(["{year} {first}u"] + middle + ["{year} {last}u"], i => "{offset} - A{i}")
 }
 
 test "a year's changes are counted from its first second to its last, in universal time" {
@@ -101,14 +98,14 @@ test "a year's changes are counted from its first second to its last, in univers
 }
 
 test "a line that alters nothing doesn't count toward a year's changes" {
-  expect refusal(busy_year(2027, 0, "Jan 1 0", "Dec 1 0").replace("- C", "- B")) == "accepted"
+  expect refusal(busy_year(2027, 0, "Jan 1 0", "Dec 1 0").replace("A49", "A48")) == "accepted"
 }
 
 test "96 changes can come within weeks, if a new year divides them evenly" {
   start = each(-49, -48, -47)
   year = each(0, 2027)
-  lines = List.filled_by(96, i => "0 - A{i} {year} Jan 1 {(start + i) * 3}\n")
-  expect refusal("Zone Z {lines.join("")}0 - B") == match start {
+  untils = List.filled_by(96, i => "{year} Jan 1 {(start + i) * 3}")
+  expect refusal(zone_changing_at(untils)) == match start {
     -49 => "50: the clocks change over 48 times in the year {year - 1}"
     -47 => "97: the clocks change over 48 times in the year {year}"
     else => "accepted"
@@ -117,16 +114,19 @@ test "96 changes can come within weeks, if a new year divides them evenly" {
 
 test "a change that breaks both limits is refused for the two days, unless it alters nothing" {
   hours = List.filled_by(28, i => i * 24) + List.filled_by(21, i => 900 + i)
-  lines = "Zone Z " + hours.map(hour => "0 - A{hour} 2030 Jan 1 {hour}\n").join("")
-  expect refusal(lines + "0 - B") == "50: the clocks change over 20 times in two days"
-  expect protocol.reply_to(compile(lines + "0 - A920"), "7 local Z 1900000000".pad_end(300))
-    == "7 ok 2030-03-17T17:46:40 0 A920 std\nend\n"
+  rules = zone_changing_at(
+    hours.map(hour => "2030 Jan 1 {hour}"),
+    i => if hours.get(i) is some(hour) { "0 - A{hour}" } else { "0 - B" },
+  )
+  expect refusal(rules) == "50: the clocks change over 20 times in two days"
+  expect ask(compile(rules.replace("- B", "- A920")), "local Z 1900000000")
+    == ["ok 2030-03-17T17:46:40 0 A920 std", "end"]
 }
 
 test "only the half of a format that a zone comes to use is checked" {
   expect refusal("Zone A -5 1 EST/%s") == "1: '%s' isn't 1 to 16 letters, digits and signs"
-  expect protocol.reply_to(compile("Zone A -5 - EST/%s"), "6 local A 0".pad_end(300))
-    == "6 ok 1969-12-31T19:00:00 -18000 EST std\nend\n"
+  expect ask(compile("Zone A -5 - EST/%s"), "local A 0")
+    == ["ok 1969-12-31T19:00:00 -18000 EST std", "end"]
 }
 
 test "a zone that can't be followed is refused" {

@@ -21,3 +21,14 @@ pub fn timeline_of(changes: [(Int, Offset)]) -> Timeline {
   for (at, offset) in changes { zone.add(Change { at, setting: setting(offset) }) }
   zone
 }
+
+// Each line differs from the one before in its abbreviation alone.
+pub fn numbered(line: Int) -> Text { "0 - A{line}" }
+
+// A rules file with one zone, Z, which has a line for each UNTIL and then a last one. `clocks`
+// gives the STDOFF, RULES and FORMAT of each line, counting from 0.
+pub fn zone_changing_at(untils: [Text], clocks: fn(Int) -> Text = numbered) -> Text {
+  var text = "Zone Z "
+  for i, until in untils { text.add("{clocks(i)} {until}\n") }
+  text + "{clocks(untils.size)}\n"
+}

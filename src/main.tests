@@ -3,6 +3,7 @@ import tasks
 import server/scenarios {
   CommandResult, checkpoint, run_command, send_sigterm, udp_connect_to, write_bytes,
 }
+import ./helpers { zone_changing_at }
 
 with scenarios
 
@@ -116,11 +117,11 @@ test "a rules file that isn't UTF-8 is refused with its line" {
 }
 
 test "unused rules, an UNTIL out of order and too many changes each stop the server" {
-  crowded = List.filled_by(49, i => "0 - A{i} 2030 Jan 1 {i * 12}\n").join("")
+  crowded = zone_changing_at(List.filled_by(49, i => "2030 Jan 1 {i * 12}"))
   (rules, reason) = each(
     ("Z A 0 - X\nR Eu 1996 o - Mar 1 0 1 S\n", "2: no zone uses the rules named Eu"),
     ("Z A 1 - X 2007\n0 - Y 2007\n1 - X\n", "2: this line's UNTIL isn't later than the one before"),
-    ("Z A {crowded}0 - B\n", "50: the clocks change over 48 times in the year 2030"),
+    (crowded, "50: the clocks change over 48 times in the year 2030"),
   )
   expect refusal_of(rules) == "local-time: bad.txt:{reason}\n"
 }

@@ -1,4 +1,5 @@
 import time
+import ./helpers { zone_changing_at }
 import ./source
 import ./timeline { Change }
 
@@ -245,9 +246,8 @@ test "no kind of answer or error is itself answered" {
 
 // Sets the clocks back by a minute each minute, with every field of a reply at its longest.
 fn zone_that_keeps_going_back(changes: Int) -> Text {
-  var text = "Zone Z "
-  for i in 0..changes { text.add("-23:{i} - ABCDEFGHIJKLMNOP 9000 Jan 1 0:{i}u\n") }
-  text + "-23:{changes} - ABCDEFGHIJKLMNOP\n"
+  untils = List.filled_by(changes, i => "9000 Jan 1 0:{i}u")
+  zone_changing_at(untils, i => "-23:{i} - ABCDEFGHIJKLMNOP")
 }
 
 test "300 bytes are enough for the longest replies" {
