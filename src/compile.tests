@@ -1,5 +1,5 @@
 import time
-import ./helpers { ask, zone_changing_at }
+import ./helpers { ask, busy_zone, sample_rules, zone_changing_at, zone_that_keeps_going_back }
 
 fn shown(setting: Setting) -> Text {
   "{setting.offset} {setting.abbreviation}{if setting.is_daylight { " dst" } else { "" }}"
@@ -82,6 +82,13 @@ test "a 21st change has to come two whole days after the first" {
   expect history(crowded_zone("3 0:00")).size == 1 + 21
 }
 
+test "a zone whose instants might not fit in a reply is refused" {
+  expect compile(zone_that_keeps_going_back(21)) fails Mistake {
+    line: 22,
+    message: "the clocks change over 20 times in two days",
+  }
+}
+
 // Changes at the first universal time, 47 times in the middle of the year, and then at the last.
 fn busy_year(year: Int, offset: Int, first: Str, last: Str) -> Text {
   middle = List.filled_by(47, i => "{year} Jun 1 {i * 12}u")
@@ -109,6 +116,13 @@ test "96 changes can come within weeks, if a new year divides them evenly" {
     -49 => "50: the clocks change over 48 times in the year {year - 1}"
     -47 => "97: the clocks change over 48 times in the year {year}"
     else => "accepted"
+  }
+}
+
+test "a zone with 49 changes in a year is refused" {
+  expect compile(busy_zone() + "R X 2030 only - Jun 9 2 0 W\n") fails Mistake {
+    line: 49,
+    message: "the clocks change over 48 times in the year 2030",
   }
 }
 
@@ -226,10 +240,8 @@ test "a zone whose rules are missing or don't fit is refused" {
     == "2: 'E%sT' isn't 1 to 16 letters, digits and signs"
 }
 
-const sample_rules: [u8] = embed "../zones.txt"
-
 fn sample_with(text: Str, replacement: Str) -> Text {
-  sample = source.intact_text(sample_rules)
+  sample = sample_rules()
   expect sample.count(text) == 1
   sample.replace(text, replacement)
 }

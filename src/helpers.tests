@@ -1,8 +1,14 @@
 // What several files of tests share.
+import time
 import ./calendar { Offset }
 import ./compile { Zones }
 import ./protocol
+import ./source
 import ./timeline { Change, Setting, Timeline }
+
+const sample_file: [u8] = embed "../zones.txt"
+
+pub fn sample_rules() -> Text { source.intact_text(sample_file) }
 
 // Sends a padded request under a tag, and returns the lines of the reply without that tag.
 pub fn ask(zones: Zones, request: Str) -> List<Text> {
@@ -31,4 +37,22 @@ pub fn zone_changing_at(untils: [Text], clocks: fn(Int) -> Text = numbered) -> T
   var text = "Zone Z "
   for i, until in untils { text.add("{clocks(i)} {until}\n") }
   text + "{clocks(untils.size)}\n"
+}
+
+// Sets the clocks back by a minute each minute, with every field of a reply at its longest.
+pub fn zone_that_keeps_going_back(changes: Int) -> Text {
+  untils = List.filled_by(changes, i => "9000 Jan 1 0:{i}u")
+  zone_changing_at(untils, i => "-23:{i} - ABCDEFGHIJKLMNOP")
+}
+
+// Skips an hour from 02:00 on the first two days of every month, which takes 48 changes a year.
+pub fn busy_zone() -> Text {
+  var text = ""
+  for month in time.month_names {
+    for day in [1, 2] {
+      text.add("R X 0 max - {month} {day} 2 1 D\nR X 0 max - {month} {day} 5 0 S\n")
+    }
+  }
+
+  text + "Z A 0 X A%sT\n"
 }

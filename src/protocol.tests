@@ -1,9 +1,8 @@
-import time
-import ./helpers { zone_changing_at }
-import ./source
+import ./helpers { busy_zone, sample_rules, zone_that_keeps_going_back }
 import ./timeline { Change }
 
-fn sample_zones() -> Zones {
+// Paris, with just the two changes of 2027.
+fn paris_only() -> Zones {
   winter = Frozen.of(Setting { offset: 3600, abbreviation: "CET", is_daylight: false })
   summer = Frozen.of(Setting { offset: 7200, abbreviation: "CEST", is_daylight: true })
   var paris = Timeline(winter)
@@ -12,10 +11,16 @@ fn sample_zones() -> Zones {
   Map.of_pairs([("Europe/Paris", Frozen.of(paris))])
 }
 
-fn ask(request: Str) -> Text? { reply_to(sample_zones(), request.pad_end(300)) }
+fn ask_paris(request: Str) -> Text? { reply_to(paris_only(), request.pad_end(300)) }
+
+fn ask_about(rules: Str, request: Str) -> Text? {
+  reply_to(compile.compile(rules), request.pad_end(300))
+}
+
+fn ask_sample(request: Str) -> Text? { ask_about(sample_rules(), request) }
 
 test "an instant is converted to local time, with the next two changes" {
-  expect ask("a1 local Europe/Paris 1800000000") == """
+  expect ask_paris("a1 local Europe/Paris 1800000000") == """
     a1 ok 2027-01-15T09:00:00 3600 CET std
     1806195600 7200 CEST dst
     1824944400 3600 CET std
@@ -25,32 +30,32 @@ test "an instant is converted to local time, with the next two changes" {
 }
 
 test "a caller chooses how many changes it gets" {
-  expect ask(" 7\tlocal  Europe/Paris -3601 0\r\n")
+  expect ask_paris(" 7\tlocal  Europe/Paris -3601 0\r\n")
     == "7 ok 1969-12-31T23:59:59 3600 CET std\nmore\n"
-  expect ask("7 local Europe/Paris 1806195600 20")
+  expect ask_paris("7 local Europe/Paris 1806195600 20")
     == "7 ok 2027-03-28T03:00:00 7200 CEST dst\n1824944400 3600 CET std\nend\n"
 }
 
 test "a local time is unique, repeated or skipped" {
-  expect ask("1 utc Europe/Paris 2027-01-15T09:00:00") == "1 unique\n1800000000 3600 CET std\n"
-  expect ask("2 utc Europe/Paris 2027-10-31T02:30:00")
+  expect ask_paris("1 utc Europe/Paris 2027-01-15T09:00:00")
+    == "1 unique\n1800000000 3600 CET std\n"
+  expect ask_paris("2 utc Europe/Paris 2027-10-31T02:30:00")
     == "2 repeated\n1824942600 7200 CEST dst\n1824946200 3600 CET std\n"
-  expect ask("3 utc Europe/Paris 2027-03-28T02:30:00")
+  expect ask_paris("3 utc Europe/Paris 2027-03-28T02:30:00")
     == "3 skipped 3600\n1806195600 7200 CEST dst\n"
 }
 
 test "the first and last local times convert both ways" {
-  expect ask("1 utc Europe/Paris 0000-01-01T00:00:00") == "1 unique\n-62167222800 3600 CET std\n"
-  expect ask("1 local Europe/Paris -62167222800 0")
+  expect ask_paris("1 utc Europe/Paris 0000-01-01T00:00:00")
+    == "1 unique\n-62167222800 3600 CET std\n"
+  expect ask_paris("1 local Europe/Paris -62167222800 0")
     == "1 ok 0000-01-01T00:00:00 3600 CET std\nmore\n"
-  expect ask("1 local Europe/Paris -62167222801") == "1 error out-of-range\n"
-  expect ask("1 utc Europe/Paris 9999-12-31T23:59:59") == "1 unique\n253402297199 3600 CET std\n"
-  expect ask("1 local Europe/Paris 253402297199") == "1 ok 9999-12-31T23:59:59 3600 CET std\nend\n"
-  expect ask("1 local Europe/Paris 253402297200") == "1 error out-of-range\n"
-}
-
-fn ask_about(rules: Str, request: Str) -> Text? {
-  reply_to(compile.compile(rules), request.pad_end(300))
+  expect ask_paris("1 local Europe/Paris -62167222801") == "1 error out-of-range\n"
+  expect ask_paris("1 utc Europe/Paris 9999-12-31T23:59:59")
+    == "1 unique\n253402297199 3600 CET std\n"
+  expect ask_paris("1 local Europe/Paris 253402297199")
+    == "1 ok 9999-12-31T23:59:59 3600 CET std\nend\n"
+  expect ask_paris("1 local Europe/Paris 253402297200") == "1 error out-of-range\n"
 }
 
 test "a zone west of Greenwich is told of a change on the last evening of 9999" {
@@ -101,15 +106,15 @@ test "the clocks can jump by almost two days, either way" {
 }
 
 test "a bad request is told what's wrong with it" {
-  expect ask("1 local") == "1 error bad-request\n"
-  expect ask("1 local Europe/Paris 0 1 2") == "1 error bad-request\n"
-  expect ask("1 local Europe/Paris 0 {each("21", "-1", "few")}") == "1 error bad-count\n"
-  expect ask("1 utc Europe/Paris 2027-01-15T09:00:00 2") == "1 error bad-request\n"
-  expect ask("1 utc Europe/Paris 2027-02-29T09:00:00") == "1 error bad-time\n"
-  expect ask("1 local Mars/Gale 0") == "1 error unknown-zone\n"
-  expect ask("1 local Europe/Paris noon") == "1 error bad-time\n"
-  expect ask("1 local Europe/Paris 253402300799") == "1 error out-of-range\n"
-  expect ask("1 local Europe/Paris -9223372036854775808") == "1 error out-of-range\n"
+  expect ask_paris("1 local") == "1 error bad-request\n"
+  expect ask_paris("1 local Europe/Paris 0 1 2") == "1 error bad-request\n"
+  expect ask_paris("1 local Europe/Paris 0 {each("21", "-1", "few")}") == "1 error bad-count\n"
+  expect ask_paris("1 utc Europe/Paris 2027-01-15T09:00:00 2") == "1 error bad-request\n"
+  expect ask_paris("1 utc Europe/Paris 2027-02-29T09:00:00") == "1 error bad-time\n"
+  expect ask_paris("1 local Mars/Gale 0") == "1 error unknown-zone\n"
+  expect ask_paris("1 local Europe/Paris noon") == "1 error bad-time\n"
+  expect ask_paris("1 local Europe/Paris 253402300799") == "1 error out-of-range\n"
+  expect ask_paris("1 local Europe/Paris -9223372036854775808") == "1 error out-of-range\n"
 }
 
 test "local and utc look up the zone before they object to extra words" {
@@ -146,41 +151,42 @@ test "a mistyped command is told so, and can then be asked as it was meant" {
 }
 
 test "a command is matched exactly" {
-  expect ask("Hall2 {each("LOCAL ", "loc ", "local")}Europe/Paris 1800000000")
+  expect ask_paris("Hall2 {each("LOCAL ", "loc ", "local")}Europe/Paris 1800000000")
     == "Hall2 error unknown-command\n"
 }
 
 test "the command is judged before anything that follows it" {
-  expect ask(each("3 météo Nowhere soon", "3 Europe/Paris 1800000000", " 3\tx local UTC 0\r\n"))
-    == "3 error unknown-command\n"
-  expect ask("GET / HTTP/1.1") == "GET error unknown-command\n"
+  expect ask_paris(
+    each("3 météo Nowhere soon", "3 Europe/Paris 1800000000", " 3\tx local UTC 0\r\n")
+  ) == "3 error unknown-command\n"
+  expect ask_paris("GET / HTTP/1.1") == "GET error unknown-command\n"
 }
 
 test "a wrong command is answered only if it has 300 bytes and ends in a space" {
-  expect reply_to(sample_zones(), "5 time".pad_end(each(300, 1200))) == "5 error unknown-command\n"
-  expect reply_to(sample_zones(), "5 time".pad_end(each(6, 7, 8, 299))) is none
-  expect reply_to(sample_zones(), "5 time".pad_end(299) + each("\n", "\t", "x", " \n")) is none
-  expect reply_to(sample_zones(), "5 time".pad_start(300)) is none
-  expect reply_to(sample_zones(), "5 t") is none
+  expect reply_to(paris_only(), "5 time".pad_end(each(300, 1200))) == "5 error unknown-command\n"
+  expect reply_to(paris_only(), "5 time".pad_end(each(6, 7, 8, 299))) is none
+  expect reply_to(paris_only(), "5 time".pad_end(299) + each("\n", "\t", "x", " \n")) is none
+  expect reply_to(paris_only(), "5 time".pad_start(300)) is none
+  expect reply_to(paris_only(), "5 t") is none
 }
 
 test "a reply's word is a wrong command like any other" {
   verb = each("ok", "unique", "repeated", "skipped", "due", "pad", "error")
   request = "Hall2 {verb} Europe/Paris 1800000000{each("", "\n", "\r\n")}"
-  expect ask(request) == "Hall2 error unknown-command\n"
-  expect reply_to(sample_zones(), request) is none
-  expect ask("1 {verb}{each("", " 8", " bad-request\n")}") == "1 error unknown-command\n"
+  expect ask_paris(request) == "Hall2 error unknown-command\n"
+  expect reply_to(paris_only(), request) is none
+  expect ask_paris("1 {verb}{each("", " 8", " bad-request\n")}") == "1 error unknown-command\n"
 }
 
 test "a tag alone is a bad request, as a command alone is" {
-  expect ask(each("4", " 4\r\n", "4 local")) == "4 error bad-request\n"
-  expect ask("local") == "local error bad-request\n"
+  expect ask_paris(each("4", " 4\r\n", "4 local")) == "4 error bad-request\n"
+  expect ask_paris("local") == "local error bad-request\n"
 }
 
 test "a tag alone gets no reply unless it's padded" {
-  expect reply_to(sample_zones(), "4".pad_end(each(1, 2, 3, 4, 5, 6, 7, 299))) is none
+  expect reply_to(paris_only(), "4".pad_end(each(1, 2, 3, 4, 5, 6, 7, 299))) is none
   for tag in [" 4", "4\n", "42", "421", "42\n", "421\n", "4210", "Hall2", "local"] {
-    expect reply_to(sample_zones(), tag) is none
+    expect reply_to(paris_only(), tag) is none
   }
 }
 
@@ -191,24 +197,24 @@ test "a good command needs no padding" {
 }
 
 test "a datagram that isn't text, or doesn't begin with a tag, gets no reply" {
-  expect ask(each("", "?", "? local UTC 0", "a-b time", "abcdefghijklmnopq time")) is none
-  expect reply_to(sample_zones(), "") is none
-  expect reply_to(sample_zones(), concat(["6 time", [u8(0xff)], " ".repeat(each(0, 293))])) is none
-  expect ask("{"x".repeat(17)} local Europe/Paris 0") is none
-  expect reply_to(sample_zones(), [0xff, ' ', 'l']) is none
+  expect ask_paris(each("", "?", "? local UTC 0", "a-b time", "abcdefghijklmnopq time")) is none
+  expect reply_to(paris_only(), "") is none
+  expect reply_to(paris_only(), concat(["6 time", [u8(0xff)], " ".repeat(each(0, 293))])) is none
+  expect ask_paris("{"x".repeat(17)} local Europe/Paris 0") is none
+  expect reply_to(paris_only(), [0xff, ' ', 'l']) is none
 }
 
 test "a request that's too short for its reply is told the least size that will do" {
   request = "1 local Europe/Paris 0"
-  expect reply_to(sample_zones(), request) == "1 pad 31\n"
-  expect reply_to(sample_zones(), request.pad_end(30)) == "1 pad 31\n"
-  expect reply_to(sample_zones(), request.pad_end(31)) == ask(request)
-  expect reply_to(sample_zones(), "1 utc") == "1 pad 7\n"
+  expect reply_to(paris_only(), request) == "1 pad 31\n"
+  expect reply_to(paris_only(), request.pad_end(30)) == "1 pad 31\n"
+  expect reply_to(paris_only(), request.pad_end(31)) == ask_paris(request)
+  expect reply_to(paris_only(), "1 utc") == "1 pad 7\n"
 }
 
 test "no reply is taken for a request" {
   reply = reply_to(
-    sample_zones(),
+    paris_only(),
     each(
       "1 utc",
       "local local",
@@ -218,7 +224,7 @@ test "no reply is taken for a request" {
       "next next Europe/Paris 0 daily 06:30 0",
     ),
   ) else panic("a request is answered")
-  expect reply_to(sample_zones(), reply) is none
+  expect reply_to(paris_only(), reply) is none
 }
 
 test "no kind of answer or error is itself answered" {
@@ -240,14 +246,8 @@ test "no kind of answer or error is itself answered" {
     "local Europe/Paris 0 x",
     "local Europe/Paris 999999999999",
   )
-  reply = ask("{tag} {request}") else panic("a request is answered")
-  expect reply_to(sample_zones(), reply) is none
-}
-
-// Sets the clocks back by a minute each minute, with every field of a reply at its longest.
-fn zone_that_keeps_going_back(changes: Int) -> Text {
-  untils = List.filled_by(changes, i => "9000 Jan 1 0:{i}u")
-  zone_changing_at(untils, i => "-23:{i} - ABCDEFGHIJKLMNOP")
+  reply = ask_paris("{tag} {request}") else panic("a request is answered")
+  expect reply_to(paris_only(), reply) is none
 }
 
 test "300 bytes are enough for the longest replies" {
@@ -259,41 +259,8 @@ test "300 bytes are enough for the longest replies" {
   expect instants.starts_with("{tag} repeated\n") and instants.lines().size == 1 + 21
 }
 
-test "a zone whose instants might not fit in a reply is refused" {
-  expect compile.compile(zone_that_keeps_going_back(21)) fails source.Mistake {
-    line: 22,
-    message: "the clocks change over 20 times in two days",
-  }
-}
-
-// Skips an hour from 02:00 on the first two days of every month, which takes 48 changes a year.
-fn busy_zone() -> Text {
-  var text = ""
-  for month in time.month_names {
-    for day in [1, 2] {
-      text.add("R X 0 max - {month} {day} 2 1 D\nR X 0 max - {month} {day} 5 0 S\n")
-    }
-  }
-
-  text + "Z A 0 X A%sT\n"
-}
-
 test "a schedule that never fires is answered in a zone with 48 changes a year" {
   expect ask_about(busy_zone(), "1 next A 1800000000 1,2 02:30 1 drop") == "1 due\nend\n"
-}
-
-test "a zone with 49 changes in a year is refused" {
-  expect compile.compile(busy_zone() + "R X 2030 only - Jun 9 2 0 W\n") fails source.Mistake {
-    line: 49,
-    message: "the clocks change over 48 times in the year 2030",
-  }
-}
-
-const sample_rules: [u8] = embed "../zones.txt"
-
-// The sample rules, and a zone that skips Friday 30 December 2011.
-fn ask_sample(request: Str) -> Text? {
-  ask_about(source.intact_text(sample_rules) + "Zone Isle -10 - %z 2011 Dec 30\n14 - %z\n", request)
 }
 
 test "an offset or a saving can have a plus sign" {
@@ -303,7 +270,7 @@ test "an offset or a saving can have a plus sign" {
 }
 
 test "plus signs in a rule change no answer" {
-  rules = source.intact_text(sample_rules).replace("1:00u 1:00 S", "+1:00u +1:00 S")
+  rules = sample_rules().replace("1:00u 1:00 S", "+1:00u +1:00 S")
   request = "1 local Europe/Paris 1800000000 20"
   expect rules.has('+') and ask_about(rules, request) == ask_sample(request)
 }
@@ -377,7 +344,8 @@ test "days of the month are passed over where they're missing, and fire once whe
 }
 
 test "a whole skipped Friday fires once, as Saturday begins" {
-  expect ask_sample("6 next Isle 1325116800 fri 08:00,20:00") == """
+  rules = sample_rules() + "Zone Isle -10 - %z 2011 Dec 30\n14 - %z\n"
+  expect ask_about(rules, "6 next Isle 1325116800 fri 08:00,20:00") == """
     6 due
     1325239200 2011-12-31T00:00:00 50400 +14 std
     1325786400 2012-01-06T08:00:00 50400 +14 std
@@ -411,16 +379,18 @@ test "a bad schedule is told what's wrong with it" {
 }
 
 test "the number of words decides a schedule's error, and then the leftmost bad word" {
-  expect ask("1 next{each("", " Mars x x", " Mars x x x x x x x")}") == "1 error bad-request\n"
-  expect ask("1 next Mars x x x x x x") == "1 error unknown-zone\n"
-  expect ask("1 next Europe/Paris x x x x x x") == "1 error bad-time\n"
-  expect ask("1 next Europe/Paris {each("253402297200", "-62167222801", "999999999999")} x x x x x")
-    == "1 error out-of-range\n"
-  expect ask("1 next Europe/Paris 0 x x x x x") == "1 error bad-days\n"
-  expect ask("1 next Europe/Paris 0 1 x x x x") == "1 error bad-time\n"
-  expect ask("1 next Europe/Paris 0 1 06:30 {each("-1", "15", "21", "jump")} x x")
+  expect ask_paris("1 next{each("", " Mars x x", " Mars x x x x x x x")}")
+    == "1 error bad-request\n"
+  expect ask_paris("1 next Mars x x x x x x") == "1 error unknown-zone\n"
+  expect ask_paris("1 next Europe/Paris x x x x x x") == "1 error bad-time\n"
+  expect ask_paris(
+    "1 next Europe/Paris {each("253402297200", "-62167222801", "999999999999")} x x x x x"
+  ) == "1 error out-of-range\n"
+  expect ask_paris("1 next Europe/Paris 0 x x x x x") == "1 error bad-days\n"
+  expect ask_paris("1 next Europe/Paris 0 1 x x x x") == "1 error bad-time\n"
+  expect ask_paris("1 next Europe/Paris 0 1 06:30 {each("-1", "15", "21", "jump")} x x")
     == "1 error bad-count\n"
-  expect ask("1 next Europe/Paris 0 1 06:30 2 {each("Jump first", "drop jump")}")
+  expect ask_paris("1 next Europe/Paris 0 1 06:30 2 {each("Jump first", "drop jump")}")
     == "1 error bad-request\n"
 }
 
