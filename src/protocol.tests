@@ -212,24 +212,10 @@ test "a request that's too short for its reply is told the least size that will 
   expect reply_to(paris_only(), "1 utc") == "1 pad 7\n"
 }
 
-test "no reply is taken for a request" {
-  reply = reply_to(
-    paris_only(),
-    each(
-      "1 utc",
-      "local local",
-      "utc utc Europe/Paris 2027-03-28T02:30:00",
-      "local local Europe/Paris 0 0",
-      "next next",
-      "next next Europe/Paris 0 daily 06:30 0",
-    ),
-  ) else panic("a request is answered")
-  expect reply_to(paris_only(), reply) is none
-}
-
 test "no kind of answer or error is itself answered" {
-  tag = each("1", "local", "error", "abcdefghijklmnop")
+  tag = each("1", "local", "utc", "next", "error", "abcdefghijklmnop")
   request = each(
+    "local Europe/Paris 0 0",
     "local Europe/Paris 0 1",
     "local Europe/Paris 0 20",
     "utc Europe/Paris 2027-01-15T09:00:00",
@@ -237,8 +223,11 @@ test "no kind of answer or error is itself answered" {
     "utc Europe/Paris 2027-10-31T02:30:00",
     "utc Europe/Paris 2027-03-28T02:30:00",
     "next Europe/Paris 0 daily 06:30",
+    "next Europe/Paris 0 daily 06:30 0",
     "next Europe/Paris 253402297199 daily 06:30",
     "local",
+    "utc",
+    "next",
     "nxet",
     "local Mars 0",
     "next Europe/Paris 0 x x",
@@ -246,7 +235,11 @@ test "no kind of answer or error is itself answered" {
     "local Europe/Paris 0 x",
     "local Europe/Paris 999999999999",
   )
-  reply = ask_paris("{tag} {request}") else panic("a request is answered")
+
+  // A request that isn't padded may be told to pad, but a wrong command would get no reply.
+  size = if request == "nxet" { 300 } else { each(0, 300) }
+  reply =
+    reply_to(paris_only(), "{tag} {request}".pad_end(size)) else panic("a request is answered")
   expect reply_to(paris_only(), reply) is none
 }
 
