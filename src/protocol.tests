@@ -19,6 +19,8 @@ fn ask_about(rules: Str, request: Str) -> Text? {
 
 fn ask_sample(request: Str) -> Text? { ask_about(sample_rules(), request) }
 
+// --- `local` and `utc` ---
+
 test "an instant is converted to local time, with the next two changes" {
   expect ask_paris("a1 local Europe/Paris 1800000000") == """
     a1 ok 2027-01-15T09:00:00 3600 CET std
@@ -57,6 +59,8 @@ test "the first and last local times convert both ways" {
     == "1 ok 9999-12-31T23:59:59 3600 CET std\nend\n"
   expect ask_paris("1 local Europe/Paris 253402297200") == "1 error out-of-range\n"
 }
+
+// --- `local` and `utc`, with unusual rules ---
 
 test "a zone west of Greenwich is told of a change on the last evening of 9999" {
   rules = "Zone Z -10 - A 9999 Dec 31 22:00\n-9 - B"
@@ -105,157 +109,6 @@ test "the clocks can jump by almost two days, either way" {
   ) == "1 repeated\n-86399 86399 A std\n86399 -86399 B std\n"
 }
 
-test "a bad request is told what's wrong with it" {
-  expect ask_paris("1 local") == "1 error bad-request\n"
-  expect ask_paris("1 local Europe/Paris 0 1 2") == "1 error bad-request\n"
-  expect ask_paris("1 local Europe/Paris 0 {each("21", "-1", "few")}") == "1 error bad-count\n"
-  expect ask_paris("1 utc Europe/Paris 2027-01-15T09:00:00 2") == "1 error bad-request\n"
-  expect ask_paris("1 utc Europe/Paris 2027-02-29T09:00:00") == "1 error bad-time\n"
-  expect ask_paris("1 local Mars/Gale 0") == "1 error unknown-zone\n"
-  expect ask_paris("1 local Europe/Paris noon") == "1 error bad-time\n"
-  expect ask_paris("1 local Europe/Paris 253402300799") == "1 error out-of-range\n"
-  expect ask_paris("1 local Europe/Paris -9223372036854775808") == "1 error out-of-range\n"
-}
-
-test "local and utc look up the zone before they object to extra words" {
-  expect ask_sample("1 local Mars") == "1 error bad-request\n"
-  expect ask_sample(each("1 local Mars x x x", "1 utc Mars x x")) == "1 error unknown-zone\n"
-  expect ask_sample("1 local UTC x x x") == "1 error bad-request\n"
-}
-
-test "a bad count comes before a local year past 9999, unless the instant is over a day past it" {
-  expect ask_sample("2 local Europe/Paris 253402387199 x") == "2 error bad-count\n"
-  expect ask_sample("2 local Europe/Paris 253402387200 x") == "2 error out-of-range\n"
-}
-
-test "an instant or a count can have a plus sign or a leading zero" {
-  expect ask_sample("3 local Europe/Paris +1800000000 01")
-    == "3 ok 2027-01-15T09:00:00 3600 CET std\n1806195600 7200 CEST dst\nmore\n"
-  expect ask_sample("3 next UTC 0 daily 06:30 +1")
-    == "3 due\n23400 1970-01-01T06:30:00 0 UTC std\nmore\n"
-}
-
-test "a zone's case matters" {
-  expect ask_sample("4 local europe/paris 0") == "4 error unknown-zone\n"
-}
-
-test "an instant that's too large for 64 bits is a bad time" {
-  expect ask_sample("4 local UTC 9223372036854775807") == "4 error out-of-range\n"
-  expect ask_sample("4 local UTC 9223372036854775808") == "4 error bad-time\n"
-}
-
-test "a mistyped command is told so, and can then be asked as it was meant" {
-  expect ask_sample("1 nxet Europe/Paris 1806039000 mon-fri 22:00 1") == "1 error unknown-command\n"
-  expect ask_sample("1 next Europe/Paris 1806039000 mon-fri 22:00 1")
-    == "1 due\n1806094800 2027-03-26T22:00:00 3600 CET std\nmore\n"
-}
-
-test "a command is matched exactly" {
-  expect ask_paris("Hall2 {each("LOCAL ", "loc ", "local")}Europe/Paris 1800000000")
-    == "Hall2 error unknown-command\n"
-}
-
-test "the command is judged before anything that follows it" {
-  expect ask_paris(
-    each("3 météo Nowhere soon", "3 Europe/Paris 1800000000", " 3\tx local UTC 0\r\n")
-  ) == "3 error unknown-command\n"
-  expect ask_paris("GET / HTTP/1.1") == "GET error unknown-command\n"
-}
-
-test "a wrong command is answered only if it has 300 bytes and ends in a space" {
-  expect reply_to(paris_only(), "5 time".pad_end(each(300, 1200))) == "5 error unknown-command\n"
-  expect reply_to(paris_only(), "5 time".pad_end(each(6, 7, 8, 299))) is none
-  expect reply_to(paris_only(), "5 time".pad_end(299) + each("\n", "\t", "x", " \n")) is none
-  expect reply_to(paris_only(), "5 time".pad_start(300)) is none
-  expect reply_to(paris_only(), "5 t") is none
-}
-
-test "a reply's word is a wrong command like any other" {
-  verb = each("ok", "unique", "repeated", "skipped", "due", "pad", "error")
-  request = "Hall2 {verb} Europe/Paris 1800000000{each("", "\n", "\r\n")}"
-  expect ask_paris(request) == "Hall2 error unknown-command\n"
-  expect reply_to(paris_only(), request) is none
-  expect ask_paris("1 {verb}{each("", " 8", " bad-request\n")}") == "1 error unknown-command\n"
-}
-
-test "a tag alone is a bad request, as a command alone is" {
-  expect ask_paris(each("4", " 4\r\n", "4 local")) == "4 error bad-request\n"
-  expect ask_paris("local") == "local error bad-request\n"
-}
-
-test "a tag alone gets no reply unless it's padded" {
-  expect reply_to(paris_only(), "4".pad_end(each(1, 2, 3, 4, 5, 6, 7, 299))) is none
-  for tag in [" 4", "4\n", "42", "421", "42\n", "421\n", "4210", "Hall2", "local"] {
-    expect reply_to(paris_only(), tag) is none
-  }
-}
-
-test "a good command needs no padding" {
-  zones = compile.compile("Zone UTC 0 - UTC")
-  expect reply_to(zones, "4 local UTC 0") == "4 ok 1970-01-01T00:00:00 0 UTC std\nend\n"
-  expect reply_to(zones, "4 local Nowhere 0") == "4 error unknown-zone\n"
-}
-
-test "a datagram that isn't text, or doesn't begin with a tag, gets no reply" {
-  expect ask_paris(each("", "?", "? local UTC 0", "a-b time", "abcdefghijklmnopq time")) is none
-  expect reply_to(paris_only(), "") is none
-  expect reply_to(paris_only(), concat(["6 time", [u8(0xff)], " ".repeat(each(0, 293))])) is none
-  expect ask_paris("{"x".repeat(17)} local Europe/Paris 0") is none
-  expect reply_to(paris_only(), [0xff, ' ', 'l']) is none
-}
-
-test "a request that's too short for its reply is told the least size that will do" {
-  request = "1 local Europe/Paris 0"
-  expect reply_to(paris_only(), request) == "1 pad 31\n"
-  expect reply_to(paris_only(), request.pad_end(30)) == "1 pad 31\n"
-  expect reply_to(paris_only(), request.pad_end(31)) == ask_paris(request)
-  expect reply_to(paris_only(), "1 utc") == "1 pad 7\n"
-}
-
-test "no kind of answer or error is itself answered" {
-  tag = each("1", "local", "utc", "next", "error", "abcdefghijklmnop")
-  request = each(
-    "local Europe/Paris 0 0",
-    "local Europe/Paris 0 1",
-    "local Europe/Paris 0 20",
-    "utc Europe/Paris 2027-01-15T09:00:00",
-    "utc Europe/Paris 2027-07-15T09:00:00",
-    "utc Europe/Paris 2027-10-31T02:30:00",
-    "utc Europe/Paris 2027-03-28T02:30:00",
-    "next Europe/Paris 0 daily 06:30",
-    "next Europe/Paris 0 daily 06:30 0",
-    "next Europe/Paris 253402297199 daily 06:30",
-    "local",
-    "utc",
-    "next",
-    "nxet",
-    "local Mars 0",
-    "next Europe/Paris 0 x x",
-    "local Europe/Paris x",
-    "local Europe/Paris 0 x",
-    "local Europe/Paris 999999999999",
-  )
-
-  // A request that isn't padded may be told to pad, but a wrong command would get no reply.
-  size = if request == "nxet" { 300 } else { each(0, 300) }
-  reply =
-    reply_to(paris_only(), "{tag} {request}".pad_end(size)) else panic("a request is answered")
-  expect reply_to(paris_only(), reply) is none
-}
-
-test "300 bytes are enough for the longest replies" {
-  zones = compile.compile(zone_that_keeps_going_back(20))
-  tag = "t".repeat(16)
-  changes = reply_to(zones, "{tag} local Z 0 20".pad_end(300)) else ""
-  expect changes.size == 892 and changes.ends_with("end\n")
-  instants = reply_to(zones, "{tag} utc Z 8999-12-31T00:59:30".pad_end(300)) else ""
-  expect instants.starts_with("{tag} repeated\n") and instants.lines().size == 1 + 21
-}
-
-test "a schedule that never fires is answered in a zone with 48 changes a year" {
-  expect ask_about(busy_zone(), "1 next A 1800000000 1,2 02:30 1 drop") == "1 due\nend\n"
-}
-
 test "an offset or a saving can have a plus sign" {
   rules = "Zone A +5:30 - IST\nZone B +1 +1:00 %z"
   expect ask_about(rules, "1 local A 1800000000") == "1 ok 2027-01-15T13:30:00 19800 IST std\nend\n"
@@ -267,6 +120,8 @@ test "plus signs in a rule change no answer" {
   request = "1 local Europe/Paris 1800000000 20"
   expect rules.has('+') and ask_about(rules, request) == ask_sample(request)
 }
+
+// --- `next` ---
 
 test "a weekday schedule carries on over the weekend of a clock change" {
   expect ask_sample("1 next Europe/Paris 1806039000 mon-fri 22:00,06:30 3") == """
@@ -361,6 +216,51 @@ test "firings end with the calendar" {
   expect ask_sample("7 next UTC 253402300799 daily 23:59:59 0") == "7 due\nend\n"
 }
 
+test "a schedule that never fires is answered in a zone with 48 changes a year" {
+  expect ask_about(busy_zone(), "1 next A 1800000000 1,2 02:30 1 drop") == "1 due\nend\n"
+}
+
+// --- The words after a command, and their errors ---
+
+test "an instant or a count can have a plus sign or a leading zero" {
+  expect ask_sample("3 local Europe/Paris +1800000000 01")
+    == "3 ok 2027-01-15T09:00:00 3600 CET std\n1806195600 7200 CEST dst\nmore\n"
+  expect ask_sample("3 next UTC 0 daily 06:30 +1")
+    == "3 due\n23400 1970-01-01T06:30:00 0 UTC std\nmore\n"
+}
+
+test "a zone's case matters" {
+  expect ask_sample("4 local europe/paris 0") == "4 error unknown-zone\n"
+}
+
+test "a bad request is told what's wrong with it" {
+  expect ask_paris("1 local") == "1 error bad-request\n"
+  expect ask_paris("1 local Europe/Paris 0 1 2") == "1 error bad-request\n"
+  expect ask_paris("1 local Europe/Paris 0 {each("21", "-1", "few")}") == "1 error bad-count\n"
+  expect ask_paris("1 utc Europe/Paris 2027-01-15T09:00:00 2") == "1 error bad-request\n"
+  expect ask_paris("1 utc Europe/Paris 2027-02-29T09:00:00") == "1 error bad-time\n"
+  expect ask_paris("1 local Mars/Gale 0") == "1 error unknown-zone\n"
+  expect ask_paris("1 local Europe/Paris noon") == "1 error bad-time\n"
+  expect ask_paris("1 local Europe/Paris 253402300799") == "1 error out-of-range\n"
+  expect ask_paris("1 local Europe/Paris -9223372036854775808") == "1 error out-of-range\n"
+}
+
+test "local and utc look up the zone before they object to extra words" {
+  expect ask_sample("1 local Mars") == "1 error bad-request\n"
+  expect ask_sample(each("1 local Mars x x x", "1 utc Mars x x")) == "1 error unknown-zone\n"
+  expect ask_sample("1 local UTC x x x") == "1 error bad-request\n"
+}
+
+test "a bad count comes before a local year past 9999, unless the instant is over a day past it" {
+  expect ask_sample("2 local Europe/Paris 253402387199 x") == "2 error bad-count\n"
+  expect ask_sample("2 local Europe/Paris 253402387200 x") == "2 error out-of-range\n"
+}
+
+test "an instant that's too large for 64 bits is a bad time" {
+  expect ask_sample("4 local UTC 9223372036854775807") == "4 error out-of-range\n"
+  expect ask_sample("4 local UTC 9223372036854775808") == "4 error bad-time\n"
+}
+
 test "a bad schedule is told what's wrong with it" {
   expect ask_sample("8 next UTC 0 daily") == "8 error bad-request\n"
   expect ask_sample("8 next UTC 0 mon, 24:00") == "8 error bad-days\n"
@@ -387,8 +287,122 @@ test "the number of words decides a schedule's error, and then the leftmost bad 
     == "1 error bad-request\n"
 }
 
+// --- A wrong command, or none ---
+
+test "a mistyped command is told so, and can then be asked as it was meant" {
+  expect ask_sample("1 nxet Europe/Paris 1806039000 mon-fri 22:00 1") == "1 error unknown-command\n"
+  expect ask_sample("1 next Europe/Paris 1806039000 mon-fri 22:00 1")
+    == "1 due\n1806094800 2027-03-26T22:00:00 3600 CET std\nmore\n"
+}
+
+test "a command is matched exactly" {
+  expect ask_paris("Hall2 {each("LOCAL ", "loc ", "local")}Europe/Paris 1800000000")
+    == "Hall2 error unknown-command\n"
+}
+
+test "the command is judged before anything that follows it" {
+  expect ask_paris(
+    each("3 météo Nowhere soon", "3 Europe/Paris 1800000000", " 3\tx local UTC 0\r\n")
+  ) == "3 error unknown-command\n"
+  expect ask_paris("GET / HTTP/1.1") == "GET error unknown-command\n"
+}
+
+test "a reply's word is a wrong command like any other" {
+  verb = each("ok", "unique", "repeated", "skipped", "due", "pad", "error")
+  request = "Hall2 {verb} Europe/Paris 1800000000{each("", "\n", "\r\n")}"
+  expect ask_paris(request) == "Hall2 error unknown-command\n"
+  expect reply_to(paris_only(), request) is none
+  expect ask_paris("1 {verb}{each("", " 8", " bad-request\n")}") == "1 error unknown-command\n"
+}
+
+test "a tag alone is a bad request, as a command alone is" {
+  expect ask_paris(each("4", " 4\r\n", "4 local")) == "4 error bad-request\n"
+  expect ask_paris("local") == "local error bad-request\n"
+}
+
+// --- Padding ---
+
+test "a good command needs no padding" {
+  zones = compile.compile("Zone UTC 0 - UTC")
+  expect reply_to(zones, "4 local UTC 0") == "4 ok 1970-01-01T00:00:00 0 UTC std\nend\n"
+  expect reply_to(zones, "4 local Nowhere 0") == "4 error unknown-zone\n"
+}
+
+test "a request that's too short for its reply is told the least size that will do" {
+  request = "1 local Europe/Paris 0"
+  expect reply_to(paris_only(), request) == "1 pad 31\n"
+  expect reply_to(paris_only(), request.pad_end(30)) == "1 pad 31\n"
+  expect reply_to(paris_only(), request.pad_end(31)) == ask_paris(request)
+  expect reply_to(paris_only(), "1 utc") == "1 pad 7\n"
+}
+
+test "300 bytes are enough for the longest replies" {
+  zones = compile.compile(zone_that_keeps_going_back(20))
+  tag = "t".repeat(16)
+  changes = reply_to(zones, "{tag} local Z 0 20".pad_end(300)) else ""
+  expect changes.size == 892 and changes.ends_with("end\n")
+  instants = reply_to(zones, "{tag} utc Z 8999-12-31T00:59:30".pad_end(300)) else ""
+  expect instants.starts_with("{tag} repeated\n") and instants.lines().size == 1 + 21
+}
+
 test "300 bytes are enough for the longest list of firings" {
   request = "{"t".repeat(16)} next Z -62000000000 daily 06:30 14"
   reply = ask_about("Zone Z -23 - ABCDEFGHIJKLMNOP", request) else ""
   expect reply.size == 880 and reply.ends_with("more\n")
+}
+
+// --- Which datagrams get no reply ---
+
+test "a datagram that isn't text, or doesn't begin with a tag, gets no reply" {
+  expect ask_paris(each("", "?", "? local UTC 0", "a-b time", "abcdefghijklmnopq time")) is none
+  expect reply_to(paris_only(), "") is none
+  expect reply_to(paris_only(), concat(["6 time", [u8(0xff)], " ".repeat(each(0, 293))])) is none
+  expect ask_paris("{"x".repeat(17)} local Europe/Paris 0") is none
+  expect reply_to(paris_only(), [0xff, ' ', 'l']) is none
+}
+
+test "a wrong command is answered only if it has 300 bytes and ends in a space" {
+  expect reply_to(paris_only(), "5 time".pad_end(each(300, 1200))) == "5 error unknown-command\n"
+  expect reply_to(paris_only(), "5 time".pad_end(each(6, 7, 8, 299))) is none
+  expect reply_to(paris_only(), "5 time".pad_end(299) + each("\n", "\t", "x", " \n")) is none
+  expect reply_to(paris_only(), "5 time".pad_start(300)) is none
+  expect reply_to(paris_only(), "5 t") is none
+}
+
+test "a tag alone gets no reply unless it's padded" {
+  expect reply_to(paris_only(), "4".pad_end(each(1, 2, 3, 4, 5, 6, 7, 299))) is none
+  for tag in [" 4", "4\n", "42", "421", "42\n", "421\n", "4210", "Hall2", "local"] {
+    expect reply_to(paris_only(), tag) is none
+  }
+}
+
+test "no kind of answer or error is itself answered" {
+  tag = each("1", "local", "utc", "next", "error", "abcdefghijklmnop")
+  request = each(
+    "local Europe/Paris 0 0",
+    "local Europe/Paris 0 1",
+    "local Europe/Paris 0 20",
+    "utc Europe/Paris 2027-01-15T09:00:00",
+    "utc Europe/Paris 2027-07-15T09:00:00",
+    "utc Europe/Paris 2027-10-31T02:30:00",
+    "utc Europe/Paris 2027-03-28T02:30:00",
+    "next Europe/Paris 0 daily 06:30",
+    "next Europe/Paris 0 daily 06:30 0",
+    "next Europe/Paris 253402297199 daily 06:30",
+    "local",
+    "utc",
+    "next",
+    "nxet",
+    "local Mars 0",
+    "next Europe/Paris 0 x x",
+    "local Europe/Paris x",
+    "local Europe/Paris 0 x",
+    "local Europe/Paris 999999999999",
+  )
+
+  // A request that isn't padded may be told to pad, but a wrong command would get no reply.
+  size = if request == "nxet" { 300 } else { each(0, 300) }
+  reply =
+    reply_to(paris_only(), "{tag} {request}".pad_end(size)) else panic("a request is answered")
+  expect reply_to(paris_only(), reply) is none
 }
