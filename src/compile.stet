@@ -1,11 +1,11 @@
 // Turns a rules file into a timeline for each zone, with every change to the end of 9999.
 
-part meaning, proofs/spans
+part set_names, links, meaning, proofs/spans
 
 import ./calendar { Instant, Offset, UnixSecond }
 import ./fields { Saving }
 import ./rule_set { Turn, RuleSet }
-import ./source { Era, Mistake, Source }
+import ./source { Era, Link, Mistake, Source }
 import ./timeline { Abbreviation, Change, Setting, Timeline, max_abbreviation_size }
 
 fn mistake(era: Era, message: Str) -> Mistake { Mistake { line: era.line, message } }
@@ -259,50 +259,6 @@ fn compile_zone(eras: [Era], rule_sets: RuleSets) -> Timeline {
 // A link shares its zone's timeline.
 pub type Zones = Map<Text, Frozen<Timeline>>
 
-fn add_links(edit zones: Zones, parsed: Source) {
-  proved require every name: Text { zones.has(name) == parsed.zones.has(name) }
-  proved require parsed.is_whole_but(none)
-  claim if succeeds {
-    (every name: Text {
-      zones.has(name) == (parsed.zones.has(name) or parsed.links.has(name))
-    })
-      and (every name, zone in old zones { identical(zones[name], zone) })
-      and every name, link in parsed.links {
-        zones.has(link.target) and zones[name] == zones[link.target]
-      }
-  }
-
-  claim if fails mistake {
-    any _, link in parsed.links { link.line == mistake.line }
-  }
-
-  claim never panics
-
-  for name, link in parsed.links {
-    invariant every each: Text {
-      zones.has(each)
-        == (parsed.zones.has(each) or (parsed.links.has(each) and not _rest.has(each)))
-    }
-
-    invariant every each, zone in old zones { identical(zones[each], zone) }
-    invariant every each, done in parsed.links {
-      _rest.has(each)
-        or (parsed.destination(done.target, parsed.links.size) is some(last)
-          and zones[each] == (old zones)[last])
-    }
-
-    zones[name] = zones[parsed.follow(link)]
-  }
-
-  prove every name, link in parsed.links {
-    zones.has(link.target) and zones[name] == zones[link.target]
-  } by {
-    if parsed.links.get(link.target) is some(next) {
-      source.more_steps_lead_to_the_same_zone(parsed, next.target, parsed.links.size - 1)
-    }
-  }
-}
-
 pub fn compile(text: Str) -> Zones fails Mistake {
   // Every file is either compiled, or refused with one of its lines.
   claim never panics
@@ -318,7 +274,7 @@ pub fn compile(text: Str) -> Zones fails Mistake {
 
   // No rule is lost under a name that no zone has for it.
   claim if succeeds and source.parse(text) returns parsed {
-    every name, _ in parsed.rule_sets { parsed.is_used(name) }
+    every name, _ in parsed.rule_sets { is_used(parsed, name) }
   }
 
   // Each zone's lines move on through the calendar, as they're written.
@@ -340,7 +296,7 @@ pub fn compile(text: Str) -> Zones fails Mistake {
   }
 
   parsed = source.parse(text)
-  parsed.check_set_names()
+  check_set_names(parsed)
   rule_sets = rule_sets_of(parsed)
   var zones: Zones = Map()
   for name, eras in parsed.zones {

@@ -2,13 +2,13 @@
 import time
 import ./calendar { Offset }
 import ./compile { Zones }
+import ./intact
 import ./protocol
-import ./source
 import ./timeline { Change, Setting, Timeline }
 
 const sample_file: [u8] = embed "../zones.txt"
 
-pub fn sample_rules() -> Text { source.intact_text(sample_file) }
+pub fn sample_rules() -> Text { intact.text_of(sample_file) }
 
 // Sends a padded request under a tag, and returns the lines of the reply without that tag.
 pub fn ask(zones: Zones, request: Str) -> List<Text> {

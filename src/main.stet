@@ -10,8 +10,8 @@ import serving
 import system
 import tasks
 import ./compile { Zones }
+import ./intact
 import ./protocol
-import ./source
 
 // Nothing else is ever sent.
 claim never uses Udp except [Udp.listen, Udp.receive, handle_datagram]
@@ -70,7 +70,7 @@ fn serve(socket: net.Socket, zones: Zones) -> Bool {
 fn main() -> u8 {
   Options { rules, listen } = cli.read<Options>("local-time") catch e { return cli.report(e) }
   file = io.read(rules.path()) catch e { return io.report(2, "local-time: {e}") }
-  zones = compile.compile(source.intact_text(file)) catch e {
+  zones = compile.compile(intact.text_of(file)) catch e {
     return io.report(2, "local-time: {rules}:{e.line}: {system.unquoted_line(e.message)}")
   }
 

@@ -69,13 +69,6 @@ pub spec fn Source.is_whole_but(self, open_zone: Text?) -> Bool {
     }
 }
 
-// Whether a line of some zone names this set of rules.
-pub spec fn Source.is_used(self, name: Text) -> Bool {
-  any _, eras in @zones {
-    any era in eras { era.savings == :ruled(name) }
-  }
-}
-
 fn problem(message: Str) -> Problem { Problem { message } }
 
 fn check_exists(timing: Timing, year: Year) {
@@ -184,104 +177,6 @@ fn Source.add_line(edit self, line: Int, words: [Str], open_zone: Text?) -> Text
       none
     }
   }
-}
-
-// The zone that a name stands for, if it's found by looking at no more than `steps` names.
-pub spec fn Source.destination(self, name: Text, steps: Int) -> Text? {
-  claim if result is some(zone) { @zones.has(zone) }
-
-  if steps <= 0 { return none }
-  if @zones.has(name) { name } else { @destination((try @links.get(name)).target, steps - 1) }
-}
-
-pub proof fn more_steps_lead_to_the_same_zone(source: Source, name: Text, steps: Int) {
-  claim if source.destination(name, steps) is some(zone) {
-    source.destination(name, steps + 1) == some(zone)
-  }
-}
-
-// The name of the zone that a link leads to. If there's none, a later link may be the one at fault.
-pub fn Source.follow(self, link: Link) -> Text fails Mistake {
-  claim if succeeds { @destination(link.target, @links.size) == some(result) }
-  claim if fails mistake {
-    mistake.line == link.line or any _, later in @links { later.line == mistake.line }
-  }
-
-  var name = link.target, line = link.line
-  for step in 0..@links.size {
-    invariant @destination(name, @links.size - step) == @destination(link.target, @links.size)
-
-    if @zones.has(name) { return name }
-    next = @links.get(name) else fail Mistake { line, message: "no zone is named {name}" }
-    name = next.target
-    line = next.line
-  }
-
-  // After that many steps, the latest link is in the circle itself.
-  fail Mistake { line, message: "this link leads in a circle" }
-}
-
-// Refuses a set of rules that's missing or unused, since either is what a misspelled name leaves.
-// One in a zone's line can leave both, so missing sets come first.
-pub fn Source.check_set_names(self) fails Mistake {
-  proved require @is_whole_but(none)
-  claim succeeds == every name: Text { @is_used(name) == @rule_sets.has(name) }
-  claim if fails mistake {
-    (any _, eras in @zones { eras.any(era => era.line == mistake.line) })
-      or any _, rules in @rule_sets { rules[0].line == mistake.line }
-  }
-
-  var used = Set<Text>()
-  for _, eras in @zones {
-    invariant every name in used { @is_used(name) and @rule_sets.has(name) }
-    invariant every each, done in @zones {
-      _rest.has(each) or every era in done {
-        if era.savings is :ruled(name) { used.has(name) }
-      }
-    }
-
-    for era in eras {
-      invariant every name in used { @is_used(name) and @rule_sets.has(name) }
-
-      :ruled(name) = era.savings else continue
-      if not @rule_sets.has(name) {
-        fail Mistake { line: era.line, message: "no rule is named {name}" }
-      }
-
-      used.add(name)
-    }
-  }
-
-  for name, rules in @rule_sets {
-    if not used.has(name) {
-      fail Mistake { line: rules[0].line, message: "no zone uses the rules named {name}" }
-    }
-  }
-}
-
-fn mistake_at(file: [u8], position: Size, message: Str) -> Mistake {
-  Mistake { line: 1 + file[..position].count(byte => byte == '\n'), message }
-}
-
-// Refuses a file that shows signs of a failed copy or a crash. What's left of it might still parse.
-pub fn intact_text(file: [u8]) -> Str fails Mistake {
-  claim succeeds
-    == ((file.size == 0 or file[file.size - 1] == '\n')
-      and not file.has(0)
-      and file.utf8() is not none)
-  claim if succeeds { result.bytes == file }
-  claim never panics
-
-  if file.find(0) is some(position) { fail mistake_at(file, position, "this line has a zero byte") }
-  if file.last() is some(last) and last != '\n' {
-    fail mistake_at(file, file.size, "this line has no line feed, so the file may be cut off")
-  }
-
-  if file.find_invalid_utf8() is some(position) {
-    fail mistake_at(file, position, "this line isn't UTF-8")
-  }
-
-  file.utf8() else panic("it has no invalid byte")
 }
 
 pub fn parse(text: Str) -> Source fails Mistake {
