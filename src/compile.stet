@@ -1,12 +1,82 @@
 // Turns a rules file into a timeline for each zone, with every change to the end of 9999.
+//
+// `load` takes a file through these steps in order, and refuses it at the first mistake:
+// 1. `intact.text_of` checks its bytes.
+// 2. `source.parse` reads its lines.
+// 3. `check_set_names`, in set_names.stet, looks for missing sets of rules, and then unused ones.
+// 4. `compile_zone` follows each zone's lines and rules, within the limits in timeline.stet.
+// 5. `add_links`, in links.stet, follows each link to its zone.
 
 part set_names, links, meaning, proofs/spans
 
 import ./calendar { Instant, Offset, UnixSecond }
 import ./fields { Saving }
-import ./rule_set { Turn, RuleSet }
+import ./intact
+import ./rule_set { RuleSet, Turn }
 import ./source { Era, Link, Mistake, Source }
 import ./timeline { Abbreviation, Change, Setting, Timeline, max_abbreviation_size }
+
+// A link shares its zone's timeline.
+pub type Zones = Map<Text, Frozen<Timeline>>
+
+pub fn load(file: [u8]) -> Zones fails Mistake { compile(intact.text_of(file)) }
+
+// Takes a file's text through steps 2 to 5.
+pub fn compile(text: Str) -> Zones fails Mistake {
+  // Every file is either compiled, or refused with one of its lines.
+  claim never panics
+  claim terminates
+  claim if fails mistake { 1 <= mistake.line <= max(text.lines().size, 1) }
+
+  // A file is never served in part.
+  claim if succeeds {
+    source.parse(text) returns parsed and every name: Text {
+      result.has(name) == (parsed.zones.has(name) or parsed.links.has(name))
+    }
+  }
+
+  // No rule is lost under a name that no zone has for it.
+  claim if succeeds and source.parse(text) returns parsed {
+    every name, _ in parsed.rule_sets { is_used(parsed, name) }
+  }
+
+  // Each zone's lines move on through the calendar, as they're written.
+  claim if succeeds and source.parse(text) returns parsed {
+    every _, eras in parsed.zones { ends_in_order(eras) }
+  }
+
+  // At every instant, a zone has the setting that its lines and rules say, and so do its links.
+  claim if succeeds and source.parse(text) returns parsed {
+    every name, eras in parsed.zones {
+      is_as_written(result[name].value, eras, rule_sets_of(parsed))
+    }
+  }
+
+  claim if succeeds and source.parse(text) returns parsed {
+    every name, link in parsed.links {
+      result.has(link.target) and result[name] == result[link.target]
+    }
+  }
+
+  parsed = source.parse(text)
+  check_set_names(parsed)
+  rule_sets = rule_sets_of(parsed)
+  var zones: Zones = Map()
+  for name, eras in parsed.zones {
+    invariant every each: Text {
+      zones.has(each) == (parsed.zones.has(each) and not _rest.has(each))
+    }
+
+    invariant every each, zone in zones { is_as_written(zone.value, parsed.zones[each], rule_sets) }
+    invariant every each, _ in zones { ends_in_order(parsed.zones[each]) }
+
+    zones[name] = Frozen.of(compile_zone(eras, rule_sets))
+  }
+
+  add_links(edit zones, parsed)
+  prove every name, eras in parsed.zones { is_as_written(zones[name].value, eras, rule_sets) }
+  zones
+}
 
 fn mistake(era: Era, message: Str) -> Mistake { Mistake { line: era.line, message } }
 
@@ -254,63 +324,4 @@ fn compile_zone(eras: [Era], rule_sets: RuleSets) -> Timeline {
 
   proof joined_spans_are_as_written(zone, spans, eras, rule_sets)
   zone
-}
-
-// A link shares its zone's timeline.
-pub type Zones = Map<Text, Frozen<Timeline>>
-
-pub fn compile(text: Str) -> Zones fails Mistake {
-  // Every file is either compiled, or refused with one of its lines.
-  claim never panics
-  claim terminates
-  claim if fails mistake { 1 <= mistake.line <= max(text.lines().size, 1) }
-
-  // A file is never served in part.
-  claim if succeeds {
-    source.parse(text) returns parsed and every name: Text {
-      result.has(name) == (parsed.zones.has(name) or parsed.links.has(name))
-    }
-  }
-
-  // No rule is lost under a name that no zone has for it.
-  claim if succeeds and source.parse(text) returns parsed {
-    every name, _ in parsed.rule_sets { is_used(parsed, name) }
-  }
-
-  // Each zone's lines move on through the calendar, as they're written.
-  claim if succeeds and source.parse(text) returns parsed {
-    every _, eras in parsed.zones { ends_in_order(eras) }
-  }
-
-  // At every instant, a zone has the setting that its lines and rules say, and so do its links.
-  claim if succeeds and source.parse(text) returns parsed {
-    every name, eras in parsed.zones {
-      is_as_written(result[name].value, eras, rule_sets_of(parsed))
-    }
-  }
-
-  claim if succeeds and source.parse(text) returns parsed {
-    every name, link in parsed.links {
-      result.has(link.target) and result[name] == result[link.target]
-    }
-  }
-
-  parsed = source.parse(text)
-  check_set_names(parsed)
-  rule_sets = rule_sets_of(parsed)
-  var zones: Zones = Map()
-  for name, eras in parsed.zones {
-    invariant every each: Text {
-      zones.has(each) == (parsed.zones.has(each) and not _rest.has(each))
-    }
-
-    invariant every each, zone in zones { is_as_written(zone.value, parsed.zones[each], rule_sets) }
-    invariant every each, _ in zones { ends_in_order(parsed.zones[each]) }
-
-    zones[name] = Frozen.of(compile_zone(eras, rule_sets))
-  }
-
-  add_links(edit zones, parsed)
-  prove every name, eras in parsed.zones { is_as_written(zones[name].value, eras, rule_sets) }
-  zones
 }

@@ -300,3 +300,10 @@ test "lines are checked first, then missing sets, unused sets, zones and links" 
   expect refusal(lines[..3].join("\n")) == "3: no zone uses the rules named R"
   expect refusal(lines[..2].join("\n")) == "2: the offset reaches 24 hours"
 }
+
+test "a file's bytes are checked before any of its lines" {
+  expect load("Zone A 1:60 - X\n# \0\n") fails Mistake {
+    line: 2,
+    message: "this line has a zero byte",
+  }
+}

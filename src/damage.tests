@@ -1,6 +1,5 @@
 // Feeds `compile` damaged and drawn files. Each has to be served whole, or refused with a line.
 import ./compile
-import ./intact
 
 // It has every kind of line and of field.
 const sample = """
@@ -118,7 +117,7 @@ test "a file that's cut off anywhere and taken as intact serves no zone wrongly"
   whole = compile.compile(file)
   var served = 0
   for size in 0..=file.size {
-    zones = compile.compile(intact.text_of(file[..size])) catch _ { continue }
+    zones = compile.load(file[..size]) catch _ { continue }
     expect zones.all((name, zone) => whole.get(name)?.changes == zone.changes)
     served += 1
   }

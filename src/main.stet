@@ -10,7 +10,6 @@ import serving
 import system
 import tasks
 import ./compile { Zones }
-import ./intact
 import ./protocol
 
 // Nothing else is ever sent.
@@ -70,7 +69,7 @@ fn serve(socket: net.Socket, zones: Zones) -> Bool {
 fn main() -> u8 {
   Options { rules, listen } = cli.read<Options>("local-time") catch e { return cli.report(e) }
   file = io.read(rules.path()) catch e { return io.report(2, "local-time: {e}") }
-  zones = compile.compile(intact.text_of(file)) catch e {
+  zones = compile.load(file) catch e {
     return io.report(2, "local-time: {rules}:{e.line}: {system.unquoted_line(e.message)}")
   }
 

@@ -1,4 +1,5 @@
-// Reads the lines of a rules file. Each is checked by itself here, and compile.stet joins them up.
+// Reads a rules file's Rule, Zone and Link lines. It checks how each is written, that no name is
+// defined twice and that each zone is finished. compile.stet lists the other checks, in order.
 
 import ./calendar { Offset, UnixSecond }
 import ./fields { Problem, Saving }
@@ -42,31 +43,80 @@ pub data Source {
   links: Map<Text, Link> = Map(),
 }
 
-// Whether each rule, era and link has a line number up to `last_line`.
-pub spec fn Source.is_within(self, last_line: Int) -> Bool {
-  (every _, rules in @rule_sets {
-    every rule in rules { 1 <= rule.line <= last_line }
-  })
-    and (every _, eras in @zones {
-      every era in eras { 1 <= era.line <= last_line }
-    })
-    and every _, link in @links { 1 <= link.line <= last_line }
-}
+// Stops at the first line with a mistake.
+pub fn parse(text: Str) -> Source fails Mistake {
+  spec last_line = max(text.lines().size, 1)
+  claim if succeeds { result.is_whole_but(none) and result.is_within(last_line) }
+  claim if fails mistake { 1 <= mistake.line <= last_line }
+  claim never panics
+  claim terminates
 
-// Whether there are eras, and each has an end but the last, which has one if the zone is open.
-pub spec fn is_chained(eras: [Era], is_open: Bool) -> Bool {
-  eras.size > 0
-    and every i, era in eras { (era.until is not none) == (is_open or i < eras.size - 1) }
-}
-
-// Whether no set is empty, no name is defined twice, and only `open_zone` is waiting for another
-// line.
-pub spec fn Source.is_whole_but(self, open_zone: Text?) -> Bool {
-  (every _, rules in @rule_sets { rules.size > 0 })
-    and (if open_zone is some(name) { @zones.has(name) })
-    and every name, eras in @zones {
-      is_chained(eras, open_zone == some(name)) and not @links.has(name)
+  var source = Source {}, open_zone: Text? = none
+  for index, content in text.lines() {
+    words = content.cut('#').0.split_in(white_space).filter(word => not word.is_empty())
+    if words.is_empty() { continue }
+    line = index + 1
+    open_zone = source.add_line(line, words, open_zone) catch Problem(e) {
+      fail Mistake { line, message: e.message }
     }
+  }
+
+  if open_zone is some(name) {
+    eras = source.zones[name]
+    fail Mistake {
+      line: eras[eras.size - 1].line,
+      message: "{name} needs a last line with no UNTIL",
+    }
+  }
+
+  if source.zones.is_empty() { fail Mistake { line: 1, message: "the file has no zones" } }
+  source
+}
+
+type Keyword = rule | zone | link
+
+// Returns the name of the zone that the next line has to continue, if any.
+fn Source.add_line(edit self, line: Int, words: [Str], open_zone: Text?) -> Text? {
+  proved require words.size > 0 and line >= 1
+  proved require @is_whole_but(open_zone) and @is_within(line - 1)
+  claim if succeeds { @is_whole_but(result) and @is_within(line) }
+  claim never panics
+
+  if words.any(word => word.has('"')) { fail problem("quoted fields aren't supported") }
+  if open_zone is some(name) { return @add_era(name, read_era(line, words)) }
+
+  keyword = fields.find_name(words[0], Keyword.all.map(keyword => keyword.name))
+    else fail problem("expected Rule, Zone or Link")
+  match Keyword.all[keyword] {
+    :rule => {
+      (name, rule) = read_rule(line, words)
+      @rule_sets.get_or_insert(name, []).push(rule)
+      none
+    }
+    :zone => {
+      [_, name, ..] = words else fail problem("expected Zone NAME STDOFF RULES FORMAT [UNTIL]")
+      @check_new_name(name)
+      @add_era(name, read_era(line, words[2..]))
+    }
+    :link => {
+      [_, target, name] = words else fail problem("expected Link TARGET NAME")
+      @check_new_name(name)
+      @links[name] = Link { line, target }
+      none
+    }
+  }
+}
+
+fn Source.check_new_name(self, name: Str) {
+  if name.size > max_name_size { fail problem("a zone's name can have {max_name_size} bytes") }
+  if @zones.has(name) or @links.has(name) { fail problem("{name} is already defined") }
+}
+
+// Returns the zone's name if the era ends, since the next line then has to continue that zone.
+fn Source.add_era(edit self, name: Str, take era: Era) -> Text? {
+  ends = era.until is not none
+  @zones.get_or_insert(name, []).push(era)
+  if ends { name } else { none }
 }
 
 fn problem(message: Str) -> Problem { Problem { message } }
@@ -133,77 +183,29 @@ fn read_era(line: Int, words: [Str]) -> Era {
   }
 }
 
-fn Source.check_new_name(self, name: Str) {
-  if name.size > max_name_size { fail problem("a zone's name can have {max_name_size} bytes") }
-  if @zones.has(name) or @links.has(name) { fail problem("{name} is already defined") }
+// Whether each rule, era and link has a line number up to `last_line`.
+pub spec fn Source.is_within(self, last_line: Int) -> Bool {
+  (every _, rules in @rule_sets {
+    every rule in rules { 1 <= rule.line <= last_line }
+  })
+    and (every _, eras in @zones {
+      every era in eras { 1 <= era.line <= last_line }
+    })
+    and every _, link in @links { 1 <= link.line <= last_line }
 }
 
-// Returns the zone's name if the era ends, since the next line then has to continue that zone.
-fn Source.add_era(edit self, name: Str, take era: Era) -> Text? {
-  ends = era.until is not none
-  @zones.get_or_insert(name, []).push(era)
-  if ends { name } else { none }
+// Whether there are eras, and each has an end but the last, which has one if the zone is open.
+pub spec fn is_chained(eras: [Era], is_open: Bool) -> Bool {
+  eras.size > 0
+    and every i, era in eras { (era.until is not none) == (is_open or i < eras.size - 1) }
 }
 
-type Keyword = rule | zone | link
-
-// Returns the name of the zone that the next line has to continue, if any.
-fn Source.add_line(edit self, line: Int, words: [Str], open_zone: Text?) -> Text? {
-  proved require words.size > 0 and line >= 1
-  proved require @is_whole_but(open_zone) and @is_within(line - 1)
-  claim if succeeds { @is_whole_but(result) and @is_within(line) }
-  claim never panics
-
-  if words.any(word => word.has('"')) { fail problem("quoted fields aren't supported") }
-  if open_zone is some(name) { return @add_era(name, read_era(line, words)) }
-
-  keyword = fields.find_name(words[0], Keyword.all.map(keyword => keyword.name))
-    else fail problem("expected Rule, Zone or Link")
-  match Keyword.all[keyword] {
-    :rule => {
-      (name, rule) = read_rule(line, words)
-      @rule_sets.get_or_insert(name, []).push(rule)
-      none
+// Whether no set is empty, no name is defined twice, and only `open_zone` is waiting for another
+// line.
+pub spec fn Source.is_whole_but(self, open_zone: Text?) -> Bool {
+  (every _, rules in @rule_sets { rules.size > 0 })
+    and (if open_zone is some(name) { @zones.has(name) })
+    and every name, eras in @zones {
+      is_chained(eras, open_zone == some(name)) and not @links.has(name)
     }
-    :zone => {
-      [_, name, ..] = words else fail problem("expected Zone NAME STDOFF RULES FORMAT [UNTIL]")
-      @check_new_name(name)
-      @add_era(name, read_era(line, words[2..]))
-    }
-    :link => {
-      [_, target, name] = words else fail problem("expected Link TARGET NAME")
-      @check_new_name(name)
-      @links[name] = Link { line, target }
-      none
-    }
-  }
-}
-
-pub fn parse(text: Str) -> Source fails Mistake {
-  spec last_line = max(text.lines().size, 1)
-  claim if succeeds { result.is_whole_but(none) and result.is_within(last_line) }
-  claim if fails mistake { 1 <= mistake.line <= last_line }
-  claim never panics
-  claim terminates
-
-  var source = Source {}, open_zone: Text? = none
-  for index, content in text.lines() {
-    words = content.cut('#').0.split_in(white_space).filter(word => not word.is_empty())
-    if words.is_empty() { continue }
-    line = index + 1
-    open_zone = source.add_line(line, words, open_zone) catch Problem(e) {
-      fail Mistake { line, message: e.message }
-    }
-  }
-
-  if open_zone is some(name) {
-    eras = source.zones[name]
-    fail Mistake {
-      line: eras[eras.size - 1].line,
-      message: "{name} needs a last line with no UNTIL",
-    }
-  }
-
-  if source.zones.is_empty() { fail Mistake { line: 1, message: "the file has no zones" } }
-  source
 }
