@@ -51,7 +51,7 @@
 ### Which files are refused
 A file is refused for the mistakes that README.md lists, and for those below. If it has several, the
 one that's reported is from the earliest of these steps.
-1. **Its bytes,** even those in a comment.
+1. **Its bytes,** even those in a comment. README.md has these mistakes.
 2. **Its lines,** from the top. The mistakes here are:
    - a name that's defined twice, or no zone at all
    - a zone name over 255 bytes, which might not fit in a request
