@@ -52,7 +52,7 @@
 A file is refused for the mistakes that README.md lists, and for those below. If it has several, the
 one that's reported is from the earliest of these steps.
 1. **Its bytes,** even those in a comment. README.md has these mistakes.
-2. **Its lines,** from the top. The mistakes here are:
+2. **Its lines,** from the top. Besides a line that's badly written, the mistakes here are:
    - a name that's defined twice, or no zone at all
    - a zone name over 255 bytes, which might not fit in a request
    - a year outside 0 to 9999, an offset or saving of 24 hours, or a time of 1000 hours
@@ -62,6 +62,7 @@ one that's reported is from the earliest of these steps.
 4. **Each zone.** Only what it comes to use is checked, so `EST/%s` passes in a zone with no daylight
    time. The mistakes here are:
    - two rules for one instant, or a rule or an UNTIL for a time that a rule has just skipped
+   - a line that ends before it begins, or an UNTIL out of order
    - an offset that reaches 24 hours with its saving
    - an abbreviation that isn't 1 to 16 letters, digits and signs, which might not fit in a reply.
      That includes one with a `%s`, where its line has no letters.

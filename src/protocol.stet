@@ -2,10 +2,10 @@
 
 part wire, proofs/replies
 
-import ./schedule { Schedule, IfRepeated, IfSkipped }
 import ./calendar { Instant, LocalTime }
 import ./compile { Zones }
 import ./days { Days }
+import ./schedule { IfRepeated, IfSkipped, Schedule }
 import ./timeline { Setting, Timeline }
 import ./timetable { Timetable }
 
@@ -139,7 +139,7 @@ fn read_count(word: Str?, limit: Size) -> Size fails Refusal {
 }
 
 // Each command reads its words, and then has its answer written. The first check to fail decides
-// the error, so callers can see their order.
+// the error, so moving a check changes what callers are told.
 
 fn answer_local(zones: Zones, arguments: [Str]) -> Text fails Refusal {
   spec expected = local_answer(zones, arguments)
